@@ -1,0 +1,15 @@
+// Chang-Roberts. Each node sends its number clockwise, and passes on only the numbers that are
+// higher than its own. So only the highest gets home. There's one phase, and nothing to remember.
+import ./protocol { Message, Reaction }
+import ./ring { Number }
+
+pub fn start(own: Number) -> Reaction {
+  Reaction { ..Reaction.sending(:clockwise, :nomination(own)), decision: :runs(own, 1) }
+}
+
+pub fn receive(own: Number, message: Message) -> Reaction {
+  :nomination(candidate) = message else panic("Chang-Roberts has only nominations")
+  if candidate == own { return Reaction { decision: :wins(own) } }
+  if candidate < own { return Reaction { decision: :stops(candidate, 1) } }
+  Reaction.sending(:clockwise, message)
+}
