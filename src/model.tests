@@ -16,6 +16,7 @@ pub data Attempt {
 pub fn attempts(algorithm: Algorithm, numbers: [Int]) -> List<Attempt> {
   match algorithm {
     :chang_roberts => chang_roberts(numbers)
+    :hirschberg_sinclair => hirschberg_sinclair(numbers)
   }
 }
 
@@ -46,6 +47,45 @@ fn chang_roberts(numbers: [Int]) -> List<Attempt> {
       is_eliminated: higher is not none,
     }
   })
+}
+
+// The hops that one probe makes, and whether a higher number stops it.
+fn probe(numbers: [Int], origin: Int, step: Int, reach: Int) -> (Int, Bool) {
+  higher = hops_to_higher(numbers, origin, step)
+  if higher is some(hops) and hops <= reach {
+    (hops, true)
+  } else {
+    (min(reach, numbers.size), false)
+  }
+}
+
+fn hirschberg_sinclair(numbers: [Int]) -> List<Attempt> {
+  var all = List<Attempt>(), origins = List.filled_by(numbers.size, at => at), phase = 1, reach = 1
+  loop {
+    is_last = reach >= numbers.size
+    var survivors = List<Int>()
+    for origin in origins {
+      probes = [probe(numbers, origin, 1, reach), probe(numbers, origin, -1, reach)]
+      is_eliminated = probes.any(((_, is_stopped)) => is_stopped)
+      if not is_eliminated { survivors.push(origin) }
+      all.push(Attempt {
+        phase,
+        candidate: numbers[origin],
+        origin,
+        clockwise_hops: probes[0].0,
+        counterclockwise_hops: probes[1].0,
+        messages: probes.sum(((hops, is_stopped)) => if is_stopped or is_last {
+          hops
+        } else {
+          2 * hops
+        }),
+        is_eliminated,
+      })
+    }
+
+    if is_last { return all }
+    (origins, phase, reach) = (survivors, phase + 1, reach * 2)
+  }
 }
 
 // Makes a ring's numbers from generated ones, which may be empty or have repeats.

@@ -5,8 +5,13 @@ import ./ring { Direction, Number }
 pub type Phase = Int where it >= 1
 
 pub type Message =
-  | nomination(candidate: Number)  // Chang-Roberts
-  | announcement(leader: Number)   // Every election ends with a lap of these.
+  // Chang-Roberts
+  | nomination(candidate: Number)
+  // Hirschberg-Sinclair. `hops_left` includes the hop that the probe is making.
+  | probe(candidate: Number, phase: Phase, hops_left: Int)
+  | reply(candidate: Number, phase: Phase)
+  // Every election ends with a lap of these.
+  | announcement(leader: Number)
 
 // A message, and the direction in which it travels.
 pub data Send { direction: Direction, message: Message }

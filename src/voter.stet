@@ -1,27 +1,34 @@
 // One node's part in an election. It runs one of the algorithms, and then helps to announce the
 // winner. It expects each neighbor's messages to arrive once and in order.
 import ./chang_roberts
+import ./hirschberg_sinclair
 import ./protocol { Message, Reaction, Send }
 import ./ring { Direction, Number }
 
-pub table Algorithm | title: Str {
-  chang_roberts     | "Chang-Roberts"
+pub table Algorithm   | title: Str {
+  chang_roberts       | "Chang-Roberts"
+  hirschberg_sinclair | "Hirschberg-Sinclair"
 }
 
-type Progress = chang_roberts
+type Progress = chang_roberts | hirschberg_sinclair(hirschberg_sinclair.Candidacy)
 
 pub type Voter { number: Number, progress: Progress, pub readonly leader: Number? = none }
 
 pub fn Voter.start(algorithm: Algorithm, number: Number) -> (Voter, Reaction) {
   match algorithm {
     :chang_roberts => (Voter { number, progress: :chang_roberts }, chang_roberts.start(number))
+    :hirschberg_sinclair => {
+      (candidacy, reaction) = hirschberg_sinclair.start(number)
+      (Voter { number, progress: :hirschberg_sinclair(candidacy) }, reaction)
+    }
   }
 }
 
-pub fn Voter.receive(edit self, _direction: Direction, message: Message) -> Reaction {
+pub fn Voter.receive(edit self, direction: Direction, message: Message) -> Reaction {
   if message is :announcement(leader) { return @hear_announcement(leader) }
-  var reaction = match @progress {
+  var reaction = match edit @progress {
     :chang_roberts => chang_roberts.receive(@number, message)
+    :hirschberg_sinclair(candidacy) => candidacy.receive(@number, direction, message)
   }
 
   if reaction.decision is some(:wins(leader)) {

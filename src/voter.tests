@@ -65,3 +65,9 @@ test "Chang-Roberts costs 2n - 1 at best and n(n + 1) / 2 at worst, before the a
   expect elect(:chang_roberts, [1, 2, 3, 4, 5, 6, 7, 8]).messages == 15 + 8
   expect elect(:chang_roberts, [8, 7, 6, 5, 4, 3, 2, 1]).messages == 36 + 8
 }
+
+test "Hirschberg-Sinclair's winner goes out and back 1, 2 and 4 hops, and then around twice" {
+  // Each loser spends one message on the higher side and two on the other, but 1 has no lower side.
+  expect elect(:hirschberg_sinclair, [1, 2, 3, 4, 5, 6, 7, 8]).messages
+    == 4 * (1 + 2 + 4) + 2 * 8 + (6 * 3 + 2) + 8
+}
