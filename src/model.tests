@@ -17,6 +17,7 @@ pub fn attempts(algorithm: Algorithm, numbers: [Int]) -> List<Attempt> {
   match algorithm {
     :chang_roberts => chang_roberts(numbers)
     :hirschberg_sinclair => hirschberg_sinclair(numbers)
+    :peterson => peterson(numbers)
   }
 }
 
@@ -85,6 +86,42 @@ fn hirschberg_sinclair(numbers: [Int]) -> List<Attempt> {
 
     if is_last { return all }
     (origins, phase, reach) = (survivors, phase + 1, reach * 2)
+  }
+}
+
+data Carrier { position: Int, candidate: Int }
+
+fn peterson(numbers: [Int]) -> List<Attempt> {
+  var all = List<Attempt>(), phase = 1
+  var carriers =
+    List.filled_by(numbers.size, at => Carrier { position: at, candidate: numbers[at] })
+  loop {
+    count = carriers.size
+    var survivors = List<Carrier>()
+    for index, carrier in carriers {
+      behind = carriers[(index + count - 1) % count]
+      ahead = carriers[(index + 1) % count]
+      is_eliminated = carrier.candidate < max(behind.candidate, ahead.candidate)
+      if not is_eliminated {
+        survivors.push(Carrier { ..carrier, position: ahead.position })
+      }
+
+      // It goes to the second carrier ahead. With one or two carriers, that's one whole lap.
+      gap = (carriers[(index + 2) % count].position - carrier.position).floor_mod(numbers.size)
+      hops = if count <= 2 { numbers.size } else { gap }
+      all.push(Attempt {
+        phase,
+        candidate: carrier.candidate,
+        origin: carrier.position,
+        clockwise_hops: hops,
+        messages: hops,
+        is_eliminated,
+      })
+    }
+
+    if count == 1 { return all }
+    carriers = survivors.sorted_by(carrier => carrier.position)
+    phase += 1
   }
 }
 

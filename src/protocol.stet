@@ -10,6 +10,9 @@ pub type Message =
   // Hirschberg-Sinclair. `hops_left` includes the hop that the probe is making.
   | probe(candidate: Number, phase: Phase, hops_left: Int)
   | reply(candidate: Number, phase: Phase)
+  // Peterson. A candidate goes to the next active node as `first`, and on to another as `second`.
+  | first(candidate: Number, phase: Phase)
+  | second(candidate: Number, phase: Phase)
   // Every election ends with a lap of these.
   | announcement(leader: Number)
 
@@ -17,9 +20,14 @@ pub type Message =
 pub data Send { direction: Direction, message: Message }
 
 pub type Decision =
-  | runs(candidate: Number, phase: Phase)   // This node enters the candidate in the phase.
-  | stops(candidate: Number, phase: Phase)  // The candidate is lower than this node's number.
-  | wins(candidate: Number)                 // The candidate has come all the way around.
+  // This node enters the candidate in the phase.
+  | runs(candidate: Number, phase: Phase)
+  // The candidate is out, since it's lower than this node's own number.
+  | stops(candidate: Number, phase: Phase)
+  // The candidate is out, since it's lower than one of the candidates on either side of it.
+  | rejects(candidate: Number, phase: Phase, behind: Number, ahead: Number)
+  // The candidate has come all the way around, so this node announces it.
+  | wins(candidate: Number)
   | learns(leader: Number)
 
 // All that a node does when it starts, or when it gets one message.

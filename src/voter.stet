@@ -2,15 +2,20 @@
 // winner. It expects each neighbor's messages to arrive once and in order.
 import ./chang_roberts
 import ./hirschberg_sinclair
+import ./peterson
 import ./protocol { Message, Reaction, Send }
 import ./ring { Direction, Number }
 
 pub table Algorithm   | title: Str {
   chang_roberts       | "Chang-Roberts"
   hirschberg_sinclair | "Hirschberg-Sinclair"
+  peterson            | "Peterson"
 }
 
-type Progress = chang_roberts | hirschberg_sinclair(hirschberg_sinclair.Candidacy)
+type Progress =
+  | chang_roberts
+  | hirschberg_sinclair(hirschberg_sinclair.Candidacy)
+  | peterson(peterson.Role)
 
 pub type Voter { number: Number, progress: Progress, pub readonly leader: Number? = none }
 
@@ -21,6 +26,10 @@ pub fn Voter.start(algorithm: Algorithm, number: Number) -> (Voter, Reaction) {
       (candidacy, reaction) = hirschberg_sinclair.start(number)
       (Voter { number, progress: :hirschberg_sinclair(candidacy) }, reaction)
     }
+    :peterson => {
+      (role, reaction) = peterson.start(number)
+      (Voter { number, progress: :peterson(role) }, reaction)
+    }
   }
 }
 
@@ -29,6 +38,7 @@ pub fn Voter.receive(edit self, direction: Direction, message: Message) -> React
   var reaction = match edit @progress {
     :chang_roberts => chang_roberts.receive(@number, message)
     :hirschberg_sinclair(candidacy) => candidacy.receive(@number, direction, message)
+    :peterson(role) => role.receive(message)
   }
 
   if reaction.decision is some(:wins(leader)) {

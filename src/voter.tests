@@ -36,7 +36,7 @@ fn elect(algorithm: Algorithm, numbers: [Int], seed: Int = 0) -> Tally {
 
 fn eliminated(decision: Decision) -> (Int, Int)? {
   match decision {
-    :stops(candidate, phase) => (candidate, phase)
+    :stops(candidate, phase) | :rejects(candidate, phase, _, _) => (candidate, phase)
     else => none
   }
 }
@@ -70,4 +70,9 @@ test "Hirschberg-Sinclair's winner goes out and back 1, 2 and 4 hops, and then a
   // Each loser spends one message on the higher side and two on the other, but 1 has no lower side.
   expect elect(:hirschberg_sinclair, [1, 2, 3, 4, 5, 6, 7, 8]).messages
     == 4 * (1 + 2 + 4) + 2 * 8 + (6 * 3 + 2) + 8
+}
+
+test "Peterson costs two laps for each phase, and one for the last" {
+  expect elect(:peterson, [1, 2, 3, 4, 5, 6, 7, 8]).messages == 16 + 8 + 8
+  expect elect(:peterson, [1, 5, 2, 7, 3, 6, 4, 8]).messages == 3 * 16 + 8 + 8
 }
