@@ -1,0 +1,107 @@
+// All that a node does and has to remember: a voter, behind links that make up for the network.
+// It's a plain value, so saving it saves the voter's progress together with the links' records.
+import ./link { Inbox, Outbox, Serial }
+import ./protocol { Decision, Message, Reaction }
+import ./ring { Direction, Number }
+import ./voter { Algorithm, Voter }
+
+// A protocol message on its way to a neighbor. A retry is the same letter again.
+pub data Letter { direction: Direction, serial: Serial, message: Message }
+
+// The answer to a letter. It travels the opposite way.
+pub data Ack { direction: Direction, serial: Serial }
+
+pub type Packet = letter(Letter) | ack(Ack)
+
+pub fn Packet.direction(self) -> Direction {
+  match self {
+    :letter(letter) => letter.direction
+    :ack(ack) => ack.direction
+  }
+}
+
+// What a node does in one step. None of it may leave the node until the node has been saved.
+pub data Output {
+  is_repeat: Bool = false,  // The packet was a letter that the node already had.
+  decisions: List<Decision> = [],
+  letters: List<Letter> = [],
+  ack: Ack? = none,
+}
+
+// The traffic that passes through a node in one direction.
+type Lane { inbox: Inbox = Inbox(), outbox: Outbox = Outbox() }
+
+pub type Node {
+  pub readonly voter: Voter,
+  clockwise: Lane = Lane {},
+  counterclockwise: Lane = Lane {},
+}
+
+pub fn Node.start(algorithm: Algorithm, number: Number) -> (Node, Output) {
+  (voter, reaction) = Voter.start(algorithm, number)
+  var node = Node { voter }, output = Output {}
+  node.carry_out(reaction, edit output)
+  (node, output)
+}
+
+pub fn Node.receive(edit self, packet: Packet) -> Output {
+  match packet {
+    :letter(letter) => @receive_letter(letter)
+    :ack(ack) => {
+      @lane(ack.direction.opposite).outbox.acknowledge(ack.serial)
+      Output {}
+    }
+  }
+}
+
+fn Node.receive_letter(edit self, letter: Letter) -> Output {
+  // A repeat is acknowledged too, since it may mean that the first ack was lost.
+  var output = Output {
+    is_repeat: @has_seen(letter),
+    ack: Ack { direction: letter.direction.opposite, serial: letter.serial },
+  }
+
+  ready = @lane(letter.direction).inbox.accept(letter.serial, letter.message)
+  for message in ready {
+    reaction = @voter.receive(letter.direction, message)
+    @carry_out(reaction, edit output)
+  }
+
+  output
+}
+
+fn Node.carry_out(edit self, reaction: Reaction, edit output: Output) {
+  if reaction.decision is some(decision) { output.decisions.push(decision) }
+  for send in reaction.sends {
+    serial = @lane(send.direction).outbox.post(send.message)
+    output.letters.push(Letter { direction: send.direction, serial, message: send.message })
+  }
+}
+
+pub fn Node.has_seen(self, letter: Letter) -> Bool {
+  @lane(letter.direction).inbox.has_seen(letter.serial)
+}
+
+// Whether the letter has to be sent again when its timer runs out.
+pub fn Node.awaits_ack(self, letter: Letter) -> Bool {
+  @lane(letter.direction).outbox.unacknowledged.has(letter.serial)
+}
+
+// The letters to send again after a crash.
+pub fn Node.unacknowledged(self) -> List<Letter> {
+  var letters = List<Letter>()
+  for direction in Direction.all {
+    for serial, message in @lane(direction).outbox.unacknowledged {
+      letters.push(Letter { direction, serial, message })
+    }
+  }
+
+  letters
+}
+
+fn Node.lane(self, direction: Direction) -> edit Lane {
+  match direction {
+    :clockwise => @clockwise
+    :counterclockwise => @counterclockwise
+  }
+}
