@@ -1,0 +1,71 @@
+import ./faults { Percent }
+import ./model
+import ./protocol { Decision }
+import ./trace { Totals }
+
+// The rates stop short of 99 only to save time. A test below has the highest ones.
+type Rate = Int where 0 <= it <= 70
+
+const classroom = [3, 7, 1, 8, 2, 6, 4, 5]
+
+// Each decision, with the position that made it, and how many times it was made.
+fn decisions(election: Election) -> Map<(Size, Decision), Int> {
+  var counts = Map<(Size, Decision), Int>()
+  for event in election.events {
+    if event.action is :decides(decision) { counts.increment((event.position, decision)) }
+  }
+
+  counts
+}
+
+fn expect_unharmed(algorithm: Algorithm, numbers: [Int], faults: Faults, seed: Int) {
+  election = elect(algorithm, Ring(numbers), faults, seed)
+  expect election.leaders.map(leader => some(leader)) == List.filled(numbers.size, numbers.max())
+  expect decisions(election) == decisions(elect(algorithm, Ring(numbers), Faults {}, 0))
+
+  totals = Totals.of(election.events)
+  expect totals.messages == model.message_total(algorithm, numbers)
+  expect totals.announcements == numbers.size
+  expect election.events.count(event => event.action is :receives(_)) == totals.messages
+}
+
+test "faults change no decision and no message total" (
+  algorithm: Algorithm,
+  first: i8,
+  others: [i8; 8],
+  loss: Rate,
+  repeat: Percent,
+  seed: Int,
+) {
+  expect_unharmed(algorithm, model.ring_numbers(first, others), Faults { loss, repeat }, seed)
+}
+
+test "an election ends even at the highest rates" {
+  expect_unharmed(each(Algorithm.all), [2, 1], Faults { loss: 99, repeat: 99 }, 1)
+}
+
+test "a perfect network needs no retries, and one ack for each message" {
+  algorithm = each(Algorithm.all)
+  messages = model.message_total(algorithm, classroom)
+  expect Totals.of(elect(algorithm, Ring(classroom), Faults {}, each(0..5)).events) == Totals {
+    messages,
+    announcements: 8,
+    retries: 0,
+    acks: messages,
+    lost: 0,
+    repeated: 0,
+    ignored: 0,
+  }
+}
+
+test "each lost packet costs one retry" {
+  totals = Totals.of(elect(each(Algorithm.all), Ring(classroom), Faults { loss: 30 }, 1).events)
+  expect totals.lost > 0 and totals.retries == totals.lost
+}
+
+test "each repeated letter is ignored, and costs no retry" {
+  events = elect(each(Algorithm.all), Ring(classroom), Faults { repeat: 50 }, 1).events
+  totals = Totals.of(events)
+  expect totals.ignored > 0 and totals.retries == 0
+  expect totals.ignored == events.count(event => event.action is :sends(_, :repeated))
+}

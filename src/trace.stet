@@ -1,0 +1,50 @@
+// The record of an election. Every figure in a report is worked out from it.
+import ./agenda { Tick }
+import ./faults { Fate }
+import ./node { Ack, Letter }
+import ./protocol { Decision }
+
+pub type Action =
+  | sends(Letter, Fate)  // A protocol message. Each has exactly one of these.
+  | retries(Letter, Fate)
+  | acknowledges(Ack, Fate)
+  | receives(Letter)
+  | ignores(Letter)  // The node already had it.
+  | decides(Decision)
+
+// What the node at one position did.
+pub data Event { tick: Tick, position: Size, action: Action }
+
+pub data Totals {
+  messages: Int,
+  announcements: Int,  // These are among the messages.
+  retries: Int,
+  acks: Int,
+  lost: Int,
+  repeated: Int,
+  ignored: Int,
+}
+
+pub fn Totals.of(events: [Event]) -> Totals {
+  Totals {
+    messages: events.count(event => event.action is :sends(_, _)),
+    announcements: events.count(event => event.action.is_announcement()),
+    retries: events.count(event => event.action is :retries(_, _)),
+    acks: events.count(event => event.action is :acknowledges(_, _)),
+    lost: events.count(event => event.action.fate() == :lost),
+    repeated: events.count(event => event.action.fate() == :repeated),
+    ignored: events.count(event => event.action is :ignores(_)),
+  }
+}
+
+fn Action.is_announcement(self) -> Bool {
+  self is :sends(letter, _) and letter.message is :announcement(_)
+}
+
+// What became of the packet, if the action sent one.
+pub fn Action.fate(self) -> Fate? {
+  match self {
+    :sends(_, fate) | :retries(_, fate) | :acknowledges(_, fate) => fate
+    else => none
+  }
+}
