@@ -1,6 +1,6 @@
 // Runs one election on a simulated cluster, until no packet is left and no node is waiting for one.
 import ./agenda { Agenda }
-import ./faults { Dice, Fate, Faults, retry_delay }
+import ./faults { Crash, Dice, Fate, Faults, retry_delay }
 import ./node { Letter, Node, Output, Packet }
 import ./ring { Number, Ring }
 import ./trace { Action, Event }
@@ -13,47 +13,99 @@ pub type Election {
   pub readonly events: List<Event>,
 }
 
-type Cause = arrival(Packet) | timeout(Letter)
+// What a node runs on. A step works on a copy of what's saved, so a crash leaves only `saved`.
+data Machine { saved: Node? = none, is_up: Bool = false, crashes: Int = 0 }
+
+type Cause =
+  | power_up
+  | arrival(Packet)
+  | timeout(Letter, crashes: Int)  // A timer doesn't outlive its machine's next crash.
 
 // Something that's going to happen to the node at one position.
 data Due { position: Size, cause: Cause }
 
 type Cluster {
+  algorithm: Algorithm,
   ring: Ring,
   dice: Dice,
-  nodes: List<Node> = [],
+  machines: List<Machine>,
   agenda: Agenda<Due> = Agenda(),
   events: List<Event> = [],
 }
 
 pub fn elect(algorithm: Algorithm, ring: Ring, faults: Faults, seed: Int) -> Election {
-  var cluster = Cluster { ring, dice: Dice(faults, seed) }
-  for position, number in ring.numbers {
-    (node, output) = Node.start(algorithm, number)
-    cluster.nodes.push(node)
-    cluster.release(position, output)
-  }
+  machines = List.filled(ring.size(), Machine {})
+  var cluster = Cluster { algorithm, ring, dice: Dice(faults, seed), machines }
+  for position in 0..ring.size() { cluster.agenda.add(0, Due { position, cause: :power_up }) }
 
   while cluster.agenda.next() is some(due) {
     match due.cause {
+      :power_up => cluster.power_up(due.position)
       :arrival(packet) => cluster.deliver(due.position, packet)
-      :timeout(letter) => if cluster.nodes[due.position].awaits_ack(letter) {
-        cluster.retry(due.position, letter)
-      }
+      :timeout(letter, crashes) => cluster.time_out(due.position, letter, crashes)
     }
   }
 
-  leaders = cluster.nodes.map(node => node.voter.leader else panic("the election has stalled"))
+  leaders = cluster.machines.map(machine => {
+    machine.node().voter.leader else panic("the election has stalled")
+  })
+
   Election { algorithm, ring, leaders, events: take cluster.events }
 }
 
+fn Machine.node(self) -> read Node { @saved else panic("a machine that has been up has saved") }
+
+fn Cluster.power_up(edit self, position: Size) {
+  @machines[position].is_up = true
+  if @machines[position].crashes > 0 { @record(position, :restarts) }
+  if @machines[position].saved is some(node) {
+    letters = node.unacknowledged()
+    for letter in letters { @retry(position, letter) }
+  } else {
+    (node, output) = Node.start(@algorithm, @ring.numbers[position])
+    @finish_step(position, node, output, @dice.crash())
+  }
+}
+
 fn Cluster.deliver(edit self, position: Size, packet: Packet) {
-  output = @nodes[position].receive(packet)
-  if packet is :letter(letter) {
+  if not @machines[position].is_up { return @record(position, :misses(packet)) }
+  var node = copy @machines[position].node()
+  output = node.receive(packet)
+  crash = @dice.crash()
+  if crash == :before_saving {
+    @record(position, :misses(packet))
+  } else if packet is :letter(letter) {
     @record(position, if output.is_repeat { :ignores(letter) } else { :receives(letter) })
   }
 
-  @release(position, output)
+  @finish_step(position, node, output, crash)
+}
+
+fn Cluster.time_out(edit self, position: Size, letter: Letter, crashes: Int) {
+  machine = @machines[position]
+  if machine.crashes == crashes and machine.node().awaits_ack(letter) { @retry(position, letter) }
+}
+
+// Saves the node and only then sends its output, as far as the crash allows.
+fn Cluster.finish_step(edit self, position: Size, take node: Node, output: Output, crash: Crash?) {
+  if crash != :before_saving {
+    @machines[position].saved = node
+    for decision in output.decisions { @record(position, :decides(decision)) }
+    if crash == :before_sending {
+      for letter in output.letters { @record(position, :sends(letter, :unsent)) }
+    } else {
+      @release(position, output)
+    }
+  }
+
+  if crash is some(point) { @crash(position, point) }
+}
+
+fn Cluster.crash(edit self, position: Size, point: Crash) {
+  @record(position, :crashes(point))
+  @machines[position].is_up = false
+  @machines[position].crashes += 1
+  @agenda.add(@dice.downtime(), Due { position, cause: :power_up })
 }
 
 fn Cluster.release(edit self, position: Size, output: Output) {
@@ -62,7 +114,6 @@ fn Cluster.release(edit self, position: Size, output: Output) {
     @record(position, :acknowledges(ack, fate))
   }
 
-  for decision in output.decisions { @record(position, :decides(decision)) }
   for letter in output.letters {
     fate = @transmit_letter(position, letter)
     @record(position, :sends(letter, fate))
@@ -75,7 +126,8 @@ fn Cluster.retry(edit self, position: Size, letter: Letter) {
 }
 
 fn Cluster.transmit_letter(edit self, position: Size, letter: Letter) -> Fate {
-  @agenda.add(retry_delay, Due { position, cause: :timeout(letter) })
+  crashes = @machines[position].crashes
+  @agenda.add(retry_delay, Due { position, cause: :timeout(letter, crashes) })
   @transmit(position, :letter(letter))
 }
 

@@ -35,13 +35,20 @@ test "faults change no decision and no message total" (
   others: [i8; 8],
   loss: Rate,
   repeat: Percent,
+  crash: Rate,
   seed: Int,
 ) {
-  expect_unharmed(algorithm, model.ring_numbers(first, others), Faults { loss, repeat }, seed)
+  expect_unharmed(
+    algorithm,
+    model.ring_numbers(first, others),
+    Faults { loss, repeat, crash },
+    seed,
+  )
 }
 
 test "an election ends even at the highest rates" {
-  expect_unharmed(each(Algorithm.all), [2, 1], Faults { loss: 99, repeat: 99 }, 1)
+  faults = Faults { loss: 99, repeat: 99, crash: each(0, 99) }
+  expect_unharmed(each(Algorithm.all), [2, 1], faults, 1)
 }
 
 test "a perfect network needs no retries, and one ack for each message" {
@@ -55,6 +62,7 @@ test "a perfect network needs no retries, and one ack for each message" {
     lost: 0,
     repeated: 0,
     ignored: 0,
+    crashes: 0,
   }
 }
 
@@ -68,4 +76,33 @@ test "each repeated letter is ignored, and costs no retry" {
   totals = Totals.of(events)
   expect totals.ignored > 0 and totals.retries == 0
   expect totals.ignored == events.count(event => event.action is :sends(_, :repeated))
+}
+
+test "nodes crash at each point, do nothing while they're down, and carry on afterward" {
+  algorithm = each(Algorithm.all)
+  faults = Faults { crash: 40 }
+  expect_unharmed(algorithm, classroom, faults, 1)
+
+  var down = Set<Size>(), points = Set<Crash>()
+  for event in elect(algorithm, Ring(classroom), faults, 1).events {
+    if event.action is not :misses(_) {
+      expect down.has(event.position) == (event.action == :restarts)
+    }
+
+    if event.action is :crashes(point) {
+      down.add(event.position)
+      points.add(point)
+    }
+
+    if event.action == :restarts { down.swap_remove(event.position) }
+  }
+
+  expect down.is_empty() and points == Set.of(Crash.all)
+}
+
+test "a seed repeats its run" {
+  faults = Faults { loss: 20, repeat: 20, crash: 20 }
+  events = elect(:peterson, Ring(classroom), faults, 5).events
+  expect events == elect(:peterson, Ring(classroom), faults, 5).events
+  expect events != elect(:peterson, Ring(classroom), faults, 6).events
 }

@@ -1,7 +1,7 @@
 // The record of an election. Every figure in a report is worked out from it.
 import ./agenda { Tick }
-import ./faults { Fate }
-import ./node { Ack, Letter }
+import ./faults { Crash, Fate }
+import ./node { Ack, Letter, Packet }
 import ./protocol { Decision }
 
 pub type Action =
@@ -10,7 +10,10 @@ pub type Action =
   | acknowledges(Ack, Fate)
   | receives(Letter)
   | ignores(Letter)  // The node already had it.
+  | misses(Packet)   // The node was down, or crashed before it saved.
   | decides(Decision)
+  | crashes(Crash)
+  | restarts
 
 // What the node at one position did.
 pub data Event { tick: Tick, position: Size, action: Action }
@@ -23,6 +26,7 @@ pub data Totals {
   lost: Int,
   repeated: Int,
   ignored: Int,
+  crashes: Int,
 }
 
 pub fn Totals.of(events: [Event]) -> Totals {
@@ -34,6 +38,7 @@ pub fn Totals.of(events: [Event]) -> Totals {
     lost: events.count(event => event.action.fate() == :lost),
     repeated: events.count(event => event.action.fate() == :repeated),
     ignored: events.count(event => event.action is :ignores(_)),
+    crashes: events.count(event => event.action is :crashes(_)),
   }
 }
 
