@@ -13,6 +13,8 @@ pub type Election {
   pub readonly events: List<Event>,
 }
 
+pub fn Election.leader(self) -> Number { @leaders[0] }
+
 // What a node runs on. A step works on a copy of what's saved, so a crash leaves only `saved`.
 data Machine { saved: Node? = none, is_up: Bool = false, crashes: Int = 0 }
 

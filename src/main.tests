@@ -9,8 +9,41 @@ fn refusal(message: Str) -> CommandResult {
 
 test "a ring needs nodes with different numbers" with scenarios {
   with_tool(() => {
-    expect run_command("3 1 2") == CommandResult { stdout: "Ring, clockwise: 3 1 2\n" }
     expect run_command("") == refusal("a ring needs at least one node")
     expect run_command("3 1 3") == refusal("two nodes have the number 3")
+  })
+}
+
+test "a rate at which no election could end is refused" with scenarios {
+  option = each("--loss", "--crash")
+  with_tool(() => {
+    expect run_command("1 2 {option} 100") == refusal("{option} must be 0 to 99 (see --help)")
+  })
+}
+
+const no_faults = "--loss 0 --repeat 0 --crash 0"
+
+test "the costs of all three algorithms are compared" with scenarios {
+  expected = """
+    Ring, clockwise: 1 2 3
+    Faults: loss 0%, repeat 0%, crash 0%, seed 1
+
+    == Costs ==
+                         leader  messages  retries  acks  lost  repeated  ignored  crashes
+    Chang-Roberts             3         8        0     8     0         0        0        0
+    Hirschberg-Sinclair       3        26        0    26     0         0        0        0
+    Peterson                  3        12        0    12     0         0        0        0
+
+    """
+  with_tool(() => {
+    expect run_command("1 2 3 {no_faults}") == CommandResult { stdout: expected }
+  })
+}
+
+test "only the chosen algorithms run" with scenarios {
+  with_tool(() => {
+    output = run_command("1 2 3 -a peterson -a chang-roberts").stdout
+    expect output.contains("Peterson") and output.contains("Chang-Roberts")
+    expect not output.contains("Hirschberg-Sinclair")
   })
 }

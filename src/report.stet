@@ -1,0 +1,44 @@
+// Prints the elections, and a table that compares their costs.
+import unicode
+import ./cluster { Election }
+import ./faults { Faults }
+import ./ring { Ring }
+import ./trace { Totals }
+
+pub fn print_setup(ring: Ring, faults: Faults, seed: Int) {
+  Console.print("Ring, clockwise: {ring.numbers.map(number => "{number}").join(" ")}")
+  Console.print(
+    "Faults: loss {faults.loss}%, repeat {faults.repeat}%, crash {faults.crash}%, seed {seed}"
+  )
+}
+
+const cost_headings: List<Text> = [
+  "", "leader", "messages", "retries", "acks", "lost", "repeated", "ignored", "crashes",
+]
+
+pub fn cost_row(election: Election) -> List<Text> {
+  totals = Totals.of(election.events)
+  figures = [
+    election.leader(),
+    totals.messages,
+    totals.retries,
+    totals.acks,
+    totals.lost,
+    totals.repeated,
+    totals.ignored,
+    totals.crashes,
+  ]
+
+  [election.algorithm.title] + figures.map(figure => "{figure}")
+}
+
+pub fn print_costs(rows: [List<Text>]) {
+  alignments = List.filled_by(cost_headings.size, column => {
+    if column == 0 { unicode.Align.left } else { unicode.Align.right }
+  })
+
+  print_heading("Costs")
+  Console.print(unicode.format_table([cost_headings] + rows, alignments).trim_end())
+}
+
+fn print_heading(title: Str) { Console.print("\n== {title} ==") }
