@@ -15,6 +15,7 @@ data Options {
   repeat: Percent = 10,         // how many of the other packets arrive twice
   crash: Percent = 2,           // how many of a node's steps end in a crash
   seed: Int = 1,                // the same seed gives the same faults
+  trace: Bool,                  // also list every packet, decision and crash
 }
 
 Options is cli.Cli {
@@ -35,6 +36,7 @@ fn main() -> u8 {
   for algorithm in Algorithm.all {
     if not options.algorithms.is_empty() and not options.algorithms.has(algorithm) { continue }
     election = cluster.elect(algorithm, ring, faults, options.seed)
+    if options.trace { report.print_trace(election) }
     costs.push(report.cost_row(election))
   }
 

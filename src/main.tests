@@ -1,5 +1,6 @@
 // These tests run the real main on a simulated machine.
 import server/scenarios { CommandResult, run_command }
+import ./model
 
 fn with_tool(scene: fn()) { scenarios.run(main, autostart: false, scene) }
 
@@ -45,5 +46,35 @@ test "only the chosen algorithms run" with scenarios {
     output = run_command("1 2 3 -a peterson -a chang-roberts").stdout
     expect output.contains("Peterson") and output.contains("Chang-Roberts")
     expect not output.contains("Hirschberg-Sinclair")
+  })
+}
+
+type Rate = Int where 0 <= it <= 50
+
+test "each reported total equals the lines of its kind in the trace" (
+  algorithm: Algorithm,
+  first: i8,
+  others: [i8; 5],
+  rate: Rate,
+  seed: u16,
+) with scenarios {
+  numbers = model.ring_numbers(first, others)
+  operands = numbers.map(number => "{number}").join(" ")
+  faults = "--loss {rate} --repeat {rate} --crash {rate} --seed {seed}"
+  with_tool(() => {
+    output = run_command("{operands} -a {algorithm.name.replace("_", "-")} {faults} --trace").stdout
+    lines = output.lines()
+    reported = lines[lines.size - 1].words().filter_map(word => word.to_int())
+    expect reported == [
+      numbers.max() else panic("a ring has a node"),
+      lines.count(line => line.starts_with("message ")),
+      lines.count(line => line.starts_with("retry ")),
+      lines.count(line => line.starts_with("ack ")),
+      lines.count(line => line.ends_with("[lost]")),
+      lines.count(line => line.ends_with("[repeated]")),
+      lines.count(line => line.starts_with("ignored ")),
+      lines.count(line => line.starts_with("crash ")),
+    ]
+    expect reported[1] == model.message_total(algorithm, numbers)
   })
 }

@@ -2,6 +2,7 @@
 import unicode
 import ./cluster { Election }
 import ./faults { Faults }
+import ./narration
 import ./ring { Ring }
 import ./trace { Totals }
 
@@ -10,6 +11,11 @@ pub fn print_setup(ring: Ring, faults: Faults, seed: Int) {
   Console.print(
     "Faults: loss {faults.loss}%, repeat {faults.repeat}%, crash {faults.crash}%, seed {seed}"
   )
+}
+
+pub fn print_trace(election: Election) {
+  print_heading("{election.algorithm.title}: trace")
+  for event in election.events { Console.print(narration.line(election.ring, event)) }
 }
 
 const cost_headings: List<Text> = [
