@@ -10,6 +10,9 @@ pub fn start(own: Number) -> Reaction {
 pub fn receive(own: Number, message: Message) -> Reaction {
   :nomination(candidate) = message else panic("Chang-Roberts has only nominations")
   if candidate == own { return Reaction { decision: :wins(own) } }
-  if candidate < own { return Reaction { decision: :stops(candidate, 1) } }
+  if candidate < own {
+    return Reaction { decision: :stops(candidate, 1, :clockwise) }
+  }
+
   Reaction.sending(:clockwise, message)
 }

@@ -20,7 +20,7 @@ pub fn Candidacy.receive(
   match message {
     :probe(candidate, _, _) if candidate == own => @hear_own_probe(own)
     :probe(candidate, phase, _) if candidate < own => Reaction {
-      decision: :stops(candidate, phase),
+      decision: :stops(candidate, phase, direction),
     }
     :probe(candidate, phase, 1) => Reaction.sending(direction.opposite, :reply(candidate, phase))
     :probe(candidate, phase, hops_left) =>

@@ -23,7 +23,7 @@ pub type Decision =
   // This node enters the candidate in the phase.
   | runs(candidate: Number, phase: Phase)
   // The candidate is out, since it's lower than this node's own number.
-  | stops(candidate: Number, phase: Phase)
+  | stops(candidate: Number, phase: Phase, direction: Direction)
   // The candidate is out, since it's lower than one of the candidates on either side of it.
   | rejects(candidate: Number, phase: Phase, behind: Number, ahead: Number)
   // The candidate has come all the way around, so this node announces it.

@@ -36,7 +36,7 @@ fn elect(algorithm: Algorithm, numbers: [Int], seed: Int = 0) -> Tally {
 
 fn eliminated(decision: Decision) -> (Int, Int)? {
   match decision {
-    :stops(candidate, phase) | :rejects(candidate, phase, _, _) => (candidate, phase)
+    :stops(candidate, phase, _) | :rejects(candidate, phase, _, _) => (candidate, phase)
     else => none
   }
 }

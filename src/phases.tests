@@ -1,0 +1,56 @@
+import ./cluster
+import ./faults { Faults }
+import ./model
+import ./ring { Ring }
+import ./voter { Algorithm }
+
+// The numbers that are blamed for the candidate's elimination, if it was eliminated.
+fn rivals(numbers: [Int], campaign: Campaign) -> List<Int> {
+  match campaign.outcome else panic("every campaign ends") {
+    :goes_on(_) | :wins => []
+    :stopped(stops) => stops.map(stop => numbers[stop.position])
+    :rejected(_, behind, ahead) => [max(behind, ahead)]
+  }
+}
+
+fn expect_model(algorithm: Algorithm, numbers: [Int], seed: Int) {
+  faults = Faults { loss: 20, repeat: 30, crash: 10 }
+  events = cluster.elect(algorithm, Ring(numbers), faults, seed).events
+  var attempts = List<model.Attempt>(), losers = List<Int>(), winners = List<Int>()
+  for index, campaigns in campaigns_by_phase(events) {
+    for campaign in campaigns {
+      blamed = rivals(numbers, campaign)
+      expect blamed.all(rival => rival > campaign.candidate and numbers.has(rival))
+      if not blamed.is_empty() { losers.push(campaign.candidate) }
+      if campaign.outcome is some(:wins) { winners.push(campaign.candidate) }
+      attempts.push(model.Attempt {
+        phase: index + 1,
+        candidate: campaign.candidate,
+        origin: campaign.origin,
+        clockwise_hops: campaign.clockwise_hops,
+        counterclockwise_hops: campaign.counterclockwise_hops,
+        messages: campaign.messages,
+        is_eliminated: not blamed.is_empty(),
+      })
+    }
+  }
+
+  expect attempts == model.attempts(algorithm, numbers)
+
+  // Everyone but the highest is eliminated, once.
+  expect winners.size == 1 and losers.sorted() + winners == numbers.sorted()
+}
+
+test "the phases of every ring of up to five nodes match the model" {
+  algorithm = each(Algorithm.all)
+  for seed, numbers in model.arrangements(each(1..=5)) { expect_model(algorithm, numbers, seed) }
+}
+
+test "any ring's phases match the model" (
+  algorithm: Algorithm,
+  first: i8,
+  others: List<i8>,
+  seed: Int,
+) {
+  expect_model(algorithm, model.ring_numbers(first, others), seed)
+}
