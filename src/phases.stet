@@ -22,6 +22,10 @@ pub data Campaign {
   outcome: Outcome? = none,
 }
 
+pub fn Campaign.ending(self) -> read Outcome {
+  @outcome else panic("every campaign in a completed election has an outcome")
+}
+
 pub fn Campaign.hops(self, direction: Direction) -> edit Int {
   match direction {
     :clockwise => @clockwise_hops

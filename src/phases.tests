@@ -6,7 +6,7 @@ import ./voter { Algorithm }
 
 // The numbers that are blamed for the candidate's elimination, if it was eliminated.
 fn rivals(numbers: [Int], campaign: Campaign) -> List<Int> {
-  match campaign.outcome else panic("every campaign ends") {
+  match campaign.ending() {
     :goes_on(_) | :wins => []
     :stopped(stops) => stops.map(stop => numbers[stop.position])
     :rejected(_, behind, ahead) => [max(behind, ahead)]

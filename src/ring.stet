@@ -57,6 +57,12 @@ pub fn Ring.neighbor(self, position: Size, direction: Direction) -> Size {
   }
 }
 
+// Returns how many hops it takes to go from one position to another, which is 0 if they're the
+// same.
+pub fn Ring.distance(self, from: Size, to: Size, direction: Direction) -> Int {
+  (if direction == :clockwise { to - from } else { from - to }).floor_mod(@size())
+}
+
 expect Ring([]) fails :empty
 expect Ring([4, 9, 4]) fails :repeated(4)
 
