@@ -15,6 +15,7 @@ data Options {
   repeat: Percent = 10,         // how many of the other packets arrive twice
   crash: Percent = 2,           // how many of a node's steps end in a crash
   seed: Int = 1,                // the same seed gives the same faults
+  brief: Bool,                  // leave out the drawings and explanations
   trace: Bool,                  // also list every packet, decision and crash
 }
 
@@ -31,11 +32,13 @@ fn main() -> u8 {
   ring = Ring(options.numbers) catch e { return io.report(2, "elect: {e}") }
   faults = Faults { loss: options.loss, repeat: options.repeat, crash: options.crash }
   report.print_setup(ring, faults, options.seed)
+  if not options.brief { report.print_legend() }
 
   var costs = List<List<Text>>()
   for algorithm in Algorithm.all {
     if not options.algorithms.is_empty() and not options.algorithms.has(algorithm) { continue }
     election = cluster.elect(algorithm, ring, faults, options.seed)
+    if not options.brief { report.print_phases(election) }
     if options.trace { report.print_trace(election) }
     costs.push(report.cost_row(election))
   }

@@ -37,7 +37,7 @@ test "the costs of all three algorithms are compared" with scenarios {
 
     """
   with_tool(() => {
-    expect run_command("1 2 3 {no_faults}") == CommandResult { stdout: expected }
+    expect run_command("1 2 3 {no_faults} --brief") == CommandResult { stdout: expected }
   })
 }
 
@@ -47,6 +47,11 @@ test "only the chosen algorithms run" with scenarios {
     expect output.contains("Peterson") and output.contains("Chang-Roberts")
     expect not output.contains("Hirschberg-Sinclair")
   })
+}
+
+// The number just before the word "message" in a line.
+fn messages_in(line: Str) -> Int {
+  line.cut_text(" message").0.words().last()?.to_int() else panic("the line has a count")
 }
 
 type Rate = Int where 0 <= it <= 50
@@ -76,5 +81,26 @@ test "each reported total equals the lines of its kind in the trace" (
       lines.count(line => line.starts_with("crash ")),
     ]
     expect reported[1] == model.message_total(algorithm, numbers)
+
+    // The report's other message totals agree with the trace too.
+    sent = lines.filter(line => line.starts_with("message "))
+    announced = sent.count(line => line.contains("announcement("))
+    expect lines.filter(line => line.starts_with("Total: ")).map(messages_in) == [sent.size]
+    expect lines.filter(line => line.starts_with("Announcement: ")).map(messages_in) == [announced]
+    for index, heading in lines.filter(line => line.starts_with("Phase ")) {
+      phase = ", phase {index + 1}"
+      expect messages_in(heading) == sent.count(line => {
+        line.contains("{phase})") or line.contains("{phase},") or line.contains("nomination(")
+      })
+    }
+  })
+}
+
+const example: [u8] = embed "../test/example.txt"
+
+test "a whole report draws and explains every phase" with scenarios {
+  with_tool(() => {
+    result = run_command("3 7 1 8 2 {no_faults}")
+    expect result.exit_code == 0 and result.stdout.bytes == example
   })
 }

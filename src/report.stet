@@ -1,8 +1,11 @@
 // Prints the elections, and a table that compares their costs.
 import unicode
 import ./cluster { Election }
+import ./drawing { Drawing }
+import ./explanation
 import ./faults { Faults }
 import ./narration
+import ./phases
 import ./ring { Ring }
 import ./trace { Totals }
 
@@ -10,6 +13,37 @@ pub fn print_setup(ring: Ring, faults: Faults, seed: Int) {
   Console.print("Ring, clockwise: {ring.numbers.map(number => "{number}").join(" ")}")
   Console.print(
     "Faults: loss {faults.loss}%, repeat {faults.repeat}%, crash {faults.crash}%, seed {seed}"
+  )
+}
+
+pub fn print_legend() { Console.print("\n{drawing.legend}") }
+
+pub fn print_phases(election: Election) {
+  print_heading(election.algorithm.title)
+  Console.print(explanation.idea(election.algorithm))
+  picture = Drawing(election.ring)
+  for index, campaigns in phases.campaigns_by_phase(election.events) {
+    Console.print("\n{explanation.phase_heading(election.algorithm, index + 1, campaigns)}")
+    Console.print("  {picture.header()}")
+    for campaign in campaigns { Console.print("  {picture.row(campaign)}") }
+    Console.print("")
+    for campaign in campaigns {
+      Console.print("  {explanation.verdict(election.ring, campaign)}")
+    }
+  }
+
+  print_result(election)
+}
+
+fn print_result(election: Election) {
+  totals = Totals.of(election.events)
+  informed = election.leaders.count(leader => leader == election.leader())
+  Console.print("\nAnnouncement: {totals.announcements.with_noun("message", "messages")}")
+  Console.print(
+    "Leader: node {election.leader()}, known to {informed} of {election.ring.size().with_noun("node", "nodes")}"
+  )
+  Console.print(
+    "Total: {totals.messages.with_noun("message", "messages")}, plus {totals.retries.with_noun("retry", "retries")}"
   )
 }
 
