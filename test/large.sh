@@ -1,0 +1,19 @@
+#!/bin/sh
+# Runs the built program on rings that are far larger than a classroom's.
+set -eu
+
+# Prints each algorithm's leader and message total, from the table at the end of a report.
+leaders_and_messages() { tail -n 3 | awk '{ printf "%s %s, ", $2, $3 }'; }
+
+# This is Chang-Roberts's worst case: n(n + 1) / 2 messages, and n for the announcement.
+"$PROGRAM" $(seq 1000 -1 1) --brief > falling
+test "$(leaders_and_messages < falling)" = '1000 501500, 1000 10088, 1000 4000, '
+
+# Heavy faults change none of the drawings or explanations, and the trace still has every message.
+ring=$(seq 1 300 | awk '{ print $1 * 113 % 307 }')
+"$PROGRAM" $ring --loss 0 --repeat 0 --crash 0 > calm
+"$PROGRAM" $ring --loss 50 --repeat 50 --crash 30 --trace > stormy
+test "$(grep -c ' is out: ' calm)" = $((3 * 299))
+test "$(grep '^  .*[:>]' calm)" = "$(grep '^  .*[:>]' stormy)"
+test "$(leaders_and_messages < calm)" = "$(leaders_and_messages < stormy)"
+test "$(grep -c '^message ' stormy)" = "$(tail -n 3 stormy | awk '{ sum += $3 } END { print sum }')"
