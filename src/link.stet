@@ -14,6 +14,12 @@ pub type Outbox {
 pub fn Outbox.new() -> Outbox { Outbox {} }
 
 pub fn Outbox.post(edit self, message: Message) -> Serial {
+  claim result == old @posted and @posted == result + 1
+  claim every serial: Serial {
+    @unacknowledged.get(serial)
+      == if serial == result { message } else { (old @unacknowledged).get(serial) }
+  }
+
   serial = @posted
   @posted += 1
   @unacknowledged[serial] = message
@@ -34,10 +40,41 @@ pub fn Inbox.has_seen(self, serial: Serial) -> Bool { serial < @delivered or @ea
 
 // Returns the messages whose turn has now come, in order.
 pub fn Inbox.accept(edit self, serial: Serial, message: Message) -> List<Message> {
+  // A repeat changes nothing, and whatever has been seen counts as a repeat from then on.
+  claim if (old self).has_seen(serial) { result.is_empty() and identical(self, old self) }
+  claim every other: Serial {
+    @has_seen(other) == (other == serial or (old self).has_seen(other))
+  }
+
+  // Each message is delivered in its serial's turn, and is held until then.
+  claim @delivered == old @delivered + result.size
+  claim every i, next in result {
+    (old @delivered + i == serial and next == message)
+      or (old @early).get(old @delivered + i) == next
+  }
+
+  claim every other, held in @early {
+    (other == serial and held == message) or (old @early).get(other) == held
+  }
+
   if @has_seen(serial) { return [] }
   @early[serial] = message
   var ready = List<Message>()
   while @early.swap_remove(@delivered) is some(next) {
+    invariant @delivered == old @delivered + ready.size
+    invariant every other: Serial {
+      @has_seen(other) == (other == serial or (old self).has_seen(other))
+    }
+
+    invariant every i, each in ready {
+      (old @delivered + i == serial and each == message)
+        or (old @early).get(old @delivered + i) == each
+    }
+
+    invariant every other, held in @early {
+      (other == serial and held == message) or (old @early).get(other) == held
+    }
+
     ready.push(next)
     @delivered += 1
   }

@@ -45,6 +45,23 @@ pub fn Node.start(algorithm: Algorithm, number: Number) -> (Node, Output) {
 }
 
 pub fn Node.receive(edit self, packet: Packet) -> Output {
+  // A repeated packet never eliminates a candidate or advances a phase twice. A letter that the
+  // node has seen changes nothing at all, and an ack never reaches the voter.
+  claim if packet is :letter(letter) and (old self).has_seen(letter) {
+    identical(self, old self) and result.decisions.is_empty() and result.letters.is_empty()
+  }
+
+  claim if packet is :ack(_) { @voter == old @voter and result == Output {} }
+
+  // The node has seen just the letters that it has received, and it never forgets one.
+  claim every other: Letter {
+    @has_seen(other)
+      == ((old self).has_seen(other)
+        or (packet is :letter(letter)
+          and letter.direction == other.direction
+          and letter.serial == other.serial))
+  }
+
   match packet {
     :letter(letter) => @receive_letter(letter)
     :ack(ack) => {
