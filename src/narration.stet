@@ -7,6 +7,10 @@ import ./trace { Action, Event }
 
 // A line starts with its kind, so that a reader can count the lines behind each total.
 pub fn line(ring: Ring, event: Event) -> Text {
+  // The lines that read as messages and as retries are just the events that Totals counts as such.
+  claim result.starts_with("message ") == (event.action is :sends(_, _))
+  claim result.starts_with("retry ") == (event.action is :retries(_, _))
+
   time = "t={event.tick}".pad_end(6)
   node = ring.numbers[event.position]
   "{label(event.action)} {time} node {node} {describe(ring, event.position, event.action)}"

@@ -30,6 +30,10 @@ pub data Totals {
 }
 
 pub fn Totals.of(events: [Event]) -> Totals {
+  // Messages and retries are counted apart, each once for every event of its kind.
+  claim result.messages == events.count(event => event.action is :sends(_, _))
+  claim result.retries == events.count(event => event.action is :retries(_, _))
+
   Totals {
     messages: events.count(event => event.action is :sends(_, _)),
     announcements: events.count(event => event.action.is_announcement()),
