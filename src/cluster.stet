@@ -57,6 +57,12 @@ pub fn elect(algorithm: Algorithm, ring: Ring, faults: Faults, seed: Int) -> Ele
 
 fn Machine.node(self) -> read Node { @saved else panic("a machine that has been up has saved") }
 
+spec fn Cluster.saved_at(self, position: Size) -> Node? {
+  if position < @machines.size { @machines[position].saved } else { none }
+}
+
+spec fn Cluster.decision_count(self) -> Int { @events.count(event => event.action is :decides(_)) }
+
 fn Cluster.power_up(edit self, position: Size) {
   @machines[position].is_up = true
   if @machines[position].crashes > 0 { @record(position, :restarts) }
@@ -70,6 +76,15 @@ fn Cluster.power_up(edit self, position: Size) {
 }
 
 fn Cluster.deliver(edit self, position: Size, packet: Packet) {
+  // A packet only leads to a decision if it's a new letter, which is then saved as seen.
+  claim if @decision_count() != (old self).decision_count() {
+    packet is :letter(letter)
+      and (old self).saved_at(position) is some(earlier)
+      and not earlier.has_seen(letter)
+      and @saved_at(position) is some(later)
+      and later.has_seen(letter)
+  }
+
   if not @machines[position].is_up { return @record(position, :misses(packet)) }
   var node = copy @machines[position].node()
   output = node.receive(packet)
@@ -90,6 +105,15 @@ fn Cluster.time_out(edit self, position: Size, letter: Letter, crashes: Int) {
 
 // Saves the node and only then sends its output, as far as the crash allows.
 fn Cluster.finish_step(edit self, position: Size, take node: Node, output: Output, crash: Crash?) {
+  proved require node.remembers_all(output)
+
+  // No save forgets a letter, so a repeat is still a repeat after any number of crashes.
+  proved require if @saved_at(position) is some(earlier) {
+    every letter: Letter {
+      if earlier.has_seen(letter) { node.has_seen(letter) }
+    }
+  }
+
   if crash != :before_saving {
     @machines[position].saved = node
     for decision in output.decisions { @record(position, :decides(decision)) }
@@ -111,6 +135,8 @@ fn Cluster.crash(edit self, position: Size, point: Crash) {
 }
 
 fn Cluster.release(edit self, position: Size, output: Output) {
+  proved require @saved_at(position) is some(node) and node.remembers_all(output)
+
   if output.ack is some(ack) {
     fate = @transmit(position, :ack(ack))
     @record(position, :acknowledges(ack, fate))
@@ -123,17 +149,24 @@ fn Cluster.release(edit self, position: Size, output: Output) {
 }
 
 fn Cluster.retry(edit self, position: Size, letter: Letter) {
+  proved require @saved_at(position) is some(node) and node.awaits_ack(letter)
+
   fate = @transmit_letter(position, letter)
   @record(position, :retries(letter, fate))
 }
 
 fn Cluster.transmit_letter(edit self, position: Size, letter: Letter) -> Fate {
+  proved require @saved_at(position) is some(node) and node.awaits_ack(letter)
+
   crashes = @machines[position].crashes
   @agenda.add(retry_delay, Due { position, cause: :timeout(letter, crashes) })
   @transmit(position, :letter(letter))
 }
 
 fn Cluster.transmit(edit self, position: Size, packet: Packet) -> Fate {
+  // A node never tells a neighbor anything that a crash could make it forget.
+  proved require @saved_at(position) is some(node) and node.remembers(packet)
+
   arrival = Due { position: @ring.neighbor(position, packet.direction()), cause: :arrival(packet) }
   fate = @dice.fate()
   delays = @dice.delays(fate)

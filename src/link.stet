@@ -10,6 +10,7 @@ pub type Outbox {
   pub readonly posted: Size = 0,
   pub readonly unacknowledged: Map<Serial, Message> = Map(),
 }
+  claim every serial, _ in @unacknowledged { serial < @posted }
 
 pub fn Outbox.new() -> Outbox { Outbox {} }
 

@@ -38,6 +38,8 @@ pub type Node {
 }
 
 pub fn Node.start(algorithm: Algorithm, number: Number) -> (Node, Output) {
+  claim result.0.remembers_all(result.1)
+
   (voter, reaction) = Voter.start(algorithm, number)
   var node = Node { voter }, output = Output {}
   node.carry_out(reaction, edit output)
@@ -45,6 +47,8 @@ pub fn Node.start(algorithm: Algorithm, number: Number) -> (Node, Output) {
 }
 
 pub fn Node.receive(edit self, packet: Packet) -> Output {
+  claim @remembers_all(result)
+
   // A repeated packet never eliminates a candidate or advances a phase twice. A letter that the
   // node has seen changes nothing at all, and an ack never reaches the voter.
   claim if packet is :letter(letter) and (old self).has_seen(letter) {
@@ -80,6 +84,8 @@ fn Node.receive_letter(edit self, letter: Letter) -> Output {
 
   ready = @lane(letter.direction).inbox.accept(letter.serial, letter.message)
   for message in ready {
+    invariant @remembers_all(output)
+
     reaction = @voter.receive(letter.direction, message)
     @carry_out(reaction, edit output)
   }
@@ -88,6 +94,8 @@ fn Node.receive_letter(edit self, letter: Letter) -> Output {
 }
 
 fn Node.carry_out(edit self, reaction: Reaction, edit output: Output) {
+  claim if (old self).remembers_all(old output) { @remembers_all(output) }
+
   if reaction.decision is some(decision) { output.decisions.push(decision) }
   for send in reaction.sends {
     serial = @lane(send.direction).outbox.post(send.message)
@@ -101,11 +109,13 @@ pub fn Node.has_seen(self, letter: Letter) -> Bool {
 
 // Whether the letter has to be sent again when its timer runs out.
 pub fn Node.awaits_ack(self, letter: Letter) -> Bool {
-  @lane(letter.direction).outbox.unacknowledged.has(letter.serial)
+  @lane(letter.direction).outbox.unacknowledged.get(letter.serial) == letter.message
 }
 
 // The letters to send again after a crash.
 pub fn Node.unacknowledged(self) -> List<Letter> {
+  claim every letter in result { @awaits_ack(letter) }
+
   var letters = List<Letter>()
   for direction in Direction.all {
     for serial, message in @lane(direction).outbox.unacknowledged {
@@ -114,6 +124,20 @@ pub fn Node.unacknowledged(self) -> List<Letter> {
   }
 
   letters
+}
+
+// Whether the node has a record of the packet that it sends: the letter itself, so that it can be
+// sent again, or for an ack, that the letter has come.
+pub spec fn Node.remembers(self, packet: Packet) -> Bool {
+  match packet {
+    :letter(letter) => @awaits_ack(letter)
+    :ack(ack) => @lane(ack.direction.opposite).inbox.has_seen(ack.serial)
+  }
+}
+
+pub spec fn Node.remembers_all(self, output: Output) -> Bool {
+  (every letter in output.letters { @remembers(:letter(letter)) })
+    and (if output.ack is some(ack) { @remembers(:ack(ack)) })
 }
 
 fn Node.lane(self, direction: Direction) -> edit Lane {
