@@ -2,12 +2,21 @@
 // higher than its own. So only the highest gets home. There's one phase, and nothing to remember.
 import ./protocol { Message, Reaction }
 import ./ring { Number }
+import ./seat { Seat }
 
 pub fn start(own: Number) -> Reaction {
+  claim every seat: Seat {
+    if seat.number() == own { result.is_justified(seat) }
+  }
+
   Reaction { ..Reaction.sending(:clockwise, :nomination(own)), decision: :runs(own, 1) }
 }
 
 pub fn receive(own: Number, message: Message) -> Reaction {
+  claim every seat: Seat {
+    if seat.number() == own and message.is_justified(seat, :clockwise) { result.is_justified(seat) }
+  }
+
   :nomination(candidate) = message else panic("Chang-Roberts has only nominations")
   if candidate == own { return Reaction { decision: :wins(own) } }
   if candidate < own {

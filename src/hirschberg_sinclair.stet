@@ -3,13 +3,20 @@
 // replies to go on, so a loser is never told: it just keeps waiting.
 import ./protocol { Message, Phase, Reaction, Send }
 import ./ring { Direction, Number }
+import ./seat { Seat }
 
 pub type Candidacy { phase: Phase = 1, has_one_reply: Bool = false, has_won: Bool = false }
 
 // How many hops a probe may go.
 pub fn reach(phase: Phase) -> Int { 1 << (phase - 1) }
 
-pub fn start(own: Number) -> (Candidacy, Reaction) { (Candidacy {}, launch(own, 1)) }
+pub fn start(own: Number) -> (Candidacy, Reaction) {
+  claim every seat: Seat {
+    if seat.number() == own { result.1.is_justified(seat) }
+  }
+
+  (Candidacy {}, launch(own, 1))
+}
 
 pub fn Candidacy.receive(
   edit self,
@@ -17,6 +24,10 @@ pub fn Candidacy.receive(
   direction: Direction,
   message: Message,
 ) -> Reaction {
+  claim every seat: Seat {
+    if seat.number() == own and message.is_justified(seat, direction) { result.is_justified(seat) }
+  }
+
   match message {
     :probe(candidate, _, _) if candidate == own => @hear_own_probe(own)
     :probe(candidate, phase, _) if candidate < own => Reaction {

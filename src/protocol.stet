@@ -1,5 +1,6 @@
 // What the nodes say to each other in an election, and what they conclude from it.
 import ./ring { Direction, Number }
+import ./seat { Seat, highest }
 
 // Phases are counted from 1.
 pub type Phase = Int where it >= 1
@@ -35,4 +36,29 @@ pub data Reaction { decision: Decision? = none, sends: List<Send> = [] }
 
 pub fn Reaction.sending(direction: Direction, message: Message) -> Reaction {
   Reaction { sends: [Send { direction, message }] }
+}
+
+// Whether the message may arrive at this seat. See seat.stet.
+pub spec fn Message.is_justified(self, seat: Seat, direction: Direction) -> Bool {
+  match self {
+    :nomination(candidate) => seat.is_reached_by(candidate, :clockwise)
+    :probe(candidate, _, _) => seat.is_reached_by(candidate, direction)
+    :announcement(leader) => leader == highest(seat.ring)
+    else => true
+  }
+}
+
+// Only the highest number is declared the leader, and it's never eliminated.
+pub spec fn Decision.is_justified(self, seat: Seat) -> Bool {
+  match self {
+    :runs(_, _) => true
+    :stops(candidate, _, _) | :rejects(candidate, _, _, _) => candidate < highest(seat.ring)
+    :wins(leader) | :learns(leader) => leader == highest(seat.ring)
+  }
+}
+
+pub spec fn Reaction.is_justified(self, seat: Seat) -> Bool {
+  (if @decision is some(decision) { decision.is_justified(seat) }) and every send in @sends {
+    send.message.is_justified(seat.next(send.direction), send.direction)
+  }
 }
