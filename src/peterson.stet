@@ -2,17 +2,56 @@
 // phase, it hears the two candidates that are nearest behind it. If the nearer one is higher than
 // both of its neighbors, the node carries that from then on. Otherwise that candidate is out, and
 // the node becomes a relay. Two neighbors can't both survive, so each phase at least halves them.
+import ./lineup
 import ./protocol { Message, Phase, Reaction }
 import ./ring { Number }
+import ./seat { Seat }
 
 pub type Role =
   | awaiting_first(carried: Number, phase: Phase)
   | awaiting_second(carried: Number, phase: Phase, nearest: Number)
   | relay(last_active: Phase)
 
-pub fn start(own: Number) -> (Role, Reaction) { (:awaiting_first(own, 1), launch(own, 1)) }
+// Whether the role agrees with the ring's lineups.
+pub spec fn Role.is_justified(self, seat: Seat) -> Bool {
+  match self {
+    :awaiting_first(carried, phase) => lineup.carried(seat, phase) == carried
+    :awaiting_second(carried, phase, nearest) =>
+      lineup.carried(seat, phase) == carried and lineup.first(seat, phase) == nearest
+    :relay(last_active) => lineup.carried(seat, last_active + 1) is none
+  }
+}
+
+pub fn start(own: Number) -> (Role, Reaction) {
+  claim every seat: Seat {
+    if seat.number() == own { result.0.is_justified(seat) and result.1.is_justified(seat) }
+  } by {
+    lineup.starts_with_its_own(seat)
+    lineup.next_seat_hears(seat, 1)
+  }
+
+  (:awaiting_first(own, 1), launch(own, 1))
+}
 
 pub fn Role.receive(edit self, message: Message) -> Reaction {
+  claim every seat: Seat {
+    if (old self).is_justified(seat) and message.is_justified(seat, :clockwise) {
+      @is_justified(seat) and result.is_justified(seat)
+    }
+  } by {
+    if message is :first(_, phase) | :second(_, phase) {
+      if old self is :relay(last_active) and phase > last_active {
+        lineup.stays_a_relay(seat, last_active + 1, phase)
+      }
+
+      lineup.next_phase(seat, phase)
+      lineup.next_seat_hears(seat, phase)
+      lineup.next_seat_hears(seat, phase + 1)
+      lineup.none_is_above_the_highest(seat, phase)
+      lineup.the_last_is_the_highest(seat, phase)
+    }
+  }
+
   match (copy self, message) {
     (:awaiting_first(carried, phase), :first(nearest, sent_in)) if sent_in == phase => {
       if nearest == carried { return Reaction { decision: :wins(carried) } }

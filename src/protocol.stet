@@ -1,4 +1,5 @@
 // What the nodes say to each other in an election, and what they conclude from it.
+import ./lineup
 import ./ring { Direction, Number }
 import ./seat { Seat, highest }
 
@@ -43,8 +44,10 @@ pub spec fn Message.is_justified(self, seat: Seat, direction: Direction) -> Bool
   match self {
     :nomination(candidate) => seat.is_reached_by(candidate, :clockwise)
     :probe(candidate, _, _) => seat.is_reached_by(candidate, direction)
+    :reply(_, _) => true
+    :first(candidate, phase) => lineup.first(seat, phase) == candidate
+    :second(candidate, phase) => lineup.second(seat, phase) == candidate
     :announcement(leader) => leader == highest(seat.ring)
-    else => true
   }
 }
 

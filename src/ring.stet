@@ -50,6 +50,7 @@ pub fn Ring.size(self) -> Size { @numbers.size }
 pub fn Ring.neighbor(self, position: Size, direction: Direction) -> Size {
   require position < @size()
   claim result < @size()
+  claim result == (position + if direction == :clockwise { 1 } else { -1 }).floor_mod(@size())
 
   match direction {
     :clockwise => if position == @size() - 1 { 0 } else { position + 1 }
