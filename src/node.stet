@@ -3,6 +3,7 @@
 import ./link { Inbox, Outbox, Serial }
 import ./protocol { Decision, Message, Reaction }
 import ./ring { Direction, Number }
+import ./seat { Seat }
 import ./voter { Algorithm, Voter }
 
 // A protocol message on its way to a neighbor. A retry is the same letter again.
@@ -39,6 +40,9 @@ pub type Node {
 
 pub fn Node.start(algorithm: Algorithm, number: Number) -> (Node, Output) {
   claim result.0.remembers_all(result.1)
+  claim every seat: Seat {
+    if seat.number() == number { result.0.is_justified(seat) and result.1.is_justified(seat) }
+  }
 
   (voter, reaction) = Voter.start(algorithm, number)
   var node = Node { voter }, output = Output {}
@@ -48,6 +52,11 @@ pub fn Node.start(algorithm: Algorithm, number: Number) -> (Node, Output) {
 
 pub fn Node.receive(edit self, packet: Packet) -> Output {
   claim @remembers_all(result)
+  claim every seat: Seat {
+    if (old self).is_justified(seat) and packet.is_justified(seat) {
+      @is_justified(seat) and result.is_justified(seat)
+    }
+  }
 
   // A repeated packet never eliminates a candidate or advances a phase twice. A letter that the
   // node has seen changes nothing at all, and an ack never reaches the voter.
@@ -85,6 +94,13 @@ fn Node.receive_letter(edit self, letter: Letter) -> Output {
   ready = @lane(letter.direction).inbox.accept(letter.serial, letter.message)
   for message in ready {
     invariant @remembers_all(output)
+    invariant every seat: Seat {
+      if (old self).is_justified(seat) and letter.is_justified(seat) {
+        @is_justified(seat)
+          and output.is_justified(seat)
+          and every next in ready { next.is_justified(seat, letter.direction) }
+      }
+    }
 
     reaction = @voter.receive(letter.direction, message)
     @carry_out(reaction, edit output)
@@ -95,6 +111,13 @@ fn Node.receive_letter(edit self, letter: Letter) -> Output {
 
 fn Node.carry_out(edit self, reaction: Reaction, edit output: Output) {
   claim if (old self).remembers_all(old output) { @remembers_all(output) }
+  claim every seat: Seat {
+    if (old self).is_justified(seat)
+        and (old output).is_justified(seat)
+        and reaction.is_justified(seat) {
+      @is_justified(seat) and output.is_justified(seat)
+    }
+  }
 
   if reaction.decision is some(decision) { output.decisions.push(decision) }
   for send in reaction.sends {
@@ -138,6 +161,33 @@ pub spec fn Node.remembers(self, packet: Packet) -> Bool {
 pub spec fn Node.remembers_all(self, output: Output) -> Bool {
   (every letter in output.letters { @remembers(:letter(letter)) })
     and (if output.ack is some(ack) { @remembers(:ack(ack)) })
+}
+
+// Whether the letter may arrive at this seat. See seat.stet.
+pub spec fn Letter.is_justified(self, seat: Seat) -> Bool {
+  @message.is_justified(seat, @direction)
+}
+
+pub spec fn Packet.is_justified(self, seat: Seat) -> Bool {
+  if self is :letter(letter) { letter.is_justified(seat) }
+}
+
+pub spec fn Output.is_justified(self, seat: Seat) -> Bool {
+  (every decision in @decisions { decision.is_justified(seat) })
+    and every letter in @letters { letter.is_justified(seat.next(letter.direction)) }
+}
+
+spec fn Lane.is_justified(self, seat: Seat, direction: Direction) -> Bool {
+  (every _, message in @inbox.early { message.is_justified(seat, direction) })
+    and every _, message in @outbox.unacknowledged {
+      message.is_justified(seat.next(direction), direction)
+    }
+}
+
+pub spec fn Node.is_justified(self, seat: Seat) -> Bool {
+  @voter.is_justified(seat)
+    and @clockwise.is_justified(seat, :clockwise)
+    and @counterclockwise.is_justified(seat, :counterclockwise)
 }
 
 fn Node.lane(self, direction: Direction) -> edit Lane {

@@ -5,6 +5,7 @@ import ./hirschberg_sinclair
 import ./peterson
 import ./protocol { Message, Reaction, Send }
 import ./ring { Direction, Number }
+import ./seat { Seat, highest }
 
 pub table Algorithm   | title: Str {
   chang_roberts       | "Chang-Roberts"
@@ -19,7 +20,17 @@ type Progress =
 
 pub type Voter { number: Number, progress: Progress, pub readonly leader: Number? = none }
 
+pub spec fn Voter.is_justified(self, seat: Seat) -> Bool {
+  @number == seat.number()
+    and (if @leader is some(leader) { leader == highest(seat.ring) })
+    and (if @progress is :peterson(role) { role.is_justified(seat) })
+}
+
 pub fn Voter.start(algorithm: Algorithm, number: Number) -> (Voter, Reaction) {
+  claim every seat: Seat {
+    if seat.number() == number { result.0.is_justified(seat) and result.1.is_justified(seat) }
+  }
+
   match algorithm {
     :chang_roberts => (Voter { number, progress: :chang_roberts }, chang_roberts.start(number))
     :hirschberg_sinclair => {
@@ -34,6 +45,12 @@ pub fn Voter.start(algorithm: Algorithm, number: Number) -> (Voter, Reaction) {
 }
 
 pub fn Voter.receive(edit self, direction: Direction, message: Message) -> Reaction {
+  claim every seat: Seat {
+    if (old self).is_justified(seat) and message.is_justified(seat, direction) {
+      @is_justified(seat) and result.is_justified(seat)
+    }
+  }
+
   if message is :announcement(leader) { return @hear_announcement(leader) }
   var reaction = match edit @progress {
     :chang_roberts => chang_roberts.receive(@number, message)
