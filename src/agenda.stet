@@ -8,13 +8,28 @@ pub type Agenda<T> { pub readonly now: Tick = 0, added: Int = 0, entries: Heap<E
 
 pub fn Agenda.new<T>() -> Agenda<T> { Agenda {} }
 
+// What's still to come, in no particular order.
+pub spec fn Agenda.items(self) -> [T] { @entries.items().map(entry => entry.item) }
+
 pub fn Agenda.add(edit self, delay: Tick, take item: T) {
+  claim every kept in @items() {
+    identical(kept, old item) or any earlier in (old self).items() { identical(earlier, kept) }
+  }
+
   @entries.push(Entry { tick: @now + delay, order: @added, item }, (a, b) => is_earlier(a, b))
   @added += 1
 }
 
 // Moves the clock on to the next item, and returns it.
 pub fn Agenda.next(edit self) -> T? {
+  claim every kept in @items() {
+    any earlier in (old self).items() { identical(earlier, kept) }
+  }
+
+  claim if result is some(item) {
+    any earlier in (old self).items() { identical(earlier, item) }
+  }
+
   entry = try @entries.pop((a, b) => is_earlier(a, b))
   @now = entry.tick
   take entry.item

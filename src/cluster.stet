@@ -3,15 +3,22 @@ import ./agenda { Agenda }
 import ./faults { Crash, Dice, Fate, Faults, retry_delay }
 import ./node { Letter, Node, Output, Packet }
 import ./ring { Number, Ring }
+import ./seat { Seat, highest }
 import ./trace { Action, Event }
 import ./voter { Algorithm }
 
+// A completed election. That it does complete isn't proved: `elect` panics if one stalls.
 pub type Election {
   pub readonly algorithm: Algorithm,
   pub readonly ring: Ring,
   pub readonly leaders: List<Number>,  // the leader, according to each node
   pub readonly events: List<Event>,
 }
+  // There's exactly one leader, which is the node with the highest number, and every node knows it.
+  claim @leaders.size == @ring.size()
+  claim every leader in @leaders { leader == highest(@ring) }
+  // The trace never shows the leader eliminated, or anyone else as the winner.
+  claim every event in @events { event.is_justified(@ring) }
 
 pub fn Election.leader(self) -> Number { @leaders[0] }
 
@@ -34,13 +41,30 @@ type Cluster {
   agenda: Agenda<Due> = Agenda(),
   events: List<Event> = [],
 }
+  // Whatever is saved, on its way or on record is justified. See seat.stet.
+  claim @machines.size == @ring.size()
+  claim every position, machine in @machines {
+    if machine.saved is some(node) { node.is_justified(Seat { ring: @ring, position }) }
+  }
+  claim every due in @agenda.items() { due.is_justified(@ring) }
+  claim every event in @events { event.is_justified(@ring) }
+  claim every method { @ring == old @ring }
+
+spec fn Due.is_justified(self, ring: Ring) -> Bool {
+  @position < ring.size()
+    and if @cause is :arrival(packet) { packet.is_justified(Seat { ring, position: @position }) }
+}
 
 pub fn elect(algorithm: Algorithm, ring: Ring, faults: Faults, seed: Int) -> Election {
+  claim result.ring == ring and result.algorithm == algorithm
+
   machines = List.filled(ring.size(), Machine {})
   var cluster = Cluster { algorithm, ring, dice: Dice(faults, seed), machines }
   for position in 0..ring.size() { cluster.agenda.add(0, Due { position, cause: :power_up }) }
 
   while cluster.agenda.next() is some(due) {
+    invariant cluster.ring == ring
+
     match due.cause {
       :power_up => cluster.power_up(due.position)
       :arrival(packet) => cluster.deliver(due.position, packet)
@@ -48,14 +72,22 @@ pub fn elect(algorithm: Algorithm, ring: Ring, faults: Faults, seed: Int) -> Ele
     }
   }
 
-  leaders = cluster.machines.map(machine => {
-    machine.node().voter.leader else panic("the election has stalled")
-  })
+  var leaders = List<Number>()
+  for position, machine in cluster.machines {
+    invariant leaders.size == position and every leader in leaders { leader == highest(ring) }
+
+    prove machine.saved is none or machine.node().is_justified(cluster.seat(position))
+    leaders.push(machine.node().voter.leader else panic("the election has stalled"))
+  }
 
   Election { algorithm, ring, leaders, events: take cluster.events }
 }
 
-fn Machine.node(self) -> read Node { @saved else panic("a machine that has been up has saved") }
+fn Machine.node(self) -> read Node {
+  @saved else panic("a machine saves in its first step, or else crashes")
+}
+
+spec fn Cluster.seat(self, position: Size) -> Seat { Seat { ring: @ring, position } }
 
 spec fn Cluster.saved_at(self, position: Size) -> Node? {
   if position < @machines.size { @machines[position].saved } else { none }
@@ -76,6 +108,8 @@ fn Cluster.power_up(edit self, position: Size) {
 }
 
 fn Cluster.deliver(edit self, position: Size, packet: Packet) {
+  proved require Due { position, cause: :arrival(packet) }.is_justified(@ring)
+
   // A packet only leads to a decision if it's a new letter, which is then saved as seen.
   claim if @decision_count() != (old self).decision_count() {
     packet is :letter(letter)
@@ -105,13 +139,20 @@ fn Cluster.time_out(edit self, position: Size, letter: Letter, crashes: Int) {
 
 // Saves the node and only then sends its output, as far as the crash allows.
 fn Cluster.finish_step(edit self, position: Size, take node: Node, output: Output, crash: Crash?) {
-  proved require node.remembers_all(output)
+  proved require position < @ring.size() and node.is_justified(@seat(position))
+  proved require node.remembers_all(output) and output.is_justified(@seat(position))
 
   // No save forgets a letter, so a repeat is still a repeat after any number of crashes.
   proved require if @saved_at(position) is some(earlier) {
     every letter: Letter {
       if earlier.has_seen(letter) { node.has_seen(letter) }
     }
+  }
+
+  // Decisions count only if they're saved.
+  claim if crash != :before_saving { identical(@saved_at(position), some(old node)) }
+  claim if crash == :before_saving or output.decisions.is_empty() {
+    @decision_count() == (old self).decision_count()
   }
 
   if crash != :before_saving {
@@ -136,6 +177,7 @@ fn Cluster.crash(edit self, position: Size, point: Crash) {
 
 fn Cluster.release(edit self, position: Size, output: Output) {
   proved require @saved_at(position) is some(node) and node.remembers_all(output)
+  claim @decision_count() == (old self).decision_count()
 
   if output.ack is some(ack) {
     fate = @transmit(position, :ack(ack))
@@ -175,5 +217,7 @@ fn Cluster.transmit(edit self, position: Size, packet: Packet) -> Fate {
 }
 
 fn Cluster.record(edit self, position: Size, action: Action) {
+  proved require if action is :decides(decision) { decision.is_justified(@ring) }
+
   @events.push(Event { tick: @agenda.now, position, action })
 }

@@ -173,7 +173,7 @@ pub spec fn Packet.is_justified(self, seat: Seat) -> Bool {
 }
 
 pub spec fn Output.is_justified(self, seat: Seat) -> Bool {
-  (every decision in @decisions { decision.is_justified(seat) })
+  (every decision in @decisions { decision.is_justified(seat.ring) })
     and every letter in @letters { letter.is_justified(seat.next(letter.direction)) }
 }
 

@@ -1,6 +1,6 @@
 // What the nodes say to each other in an election, and what they conclude from it.
 import ./lineup
-import ./ring { Direction, Number }
+import ./ring { Direction, Number, Ring }
 import ./seat { Seat, highest }
 
 // Phases are counted from 1.
@@ -52,16 +52,16 @@ pub spec fn Message.is_justified(self, seat: Seat, direction: Direction) -> Bool
 }
 
 // Only the highest number is declared the leader, and it's never eliminated.
-pub spec fn Decision.is_justified(self, seat: Seat) -> Bool {
+pub spec fn Decision.is_justified(self, ring: Ring) -> Bool {
   match self {
     :runs(_, _) => true
-    :stops(candidate, _, _) | :rejects(candidate, _, _, _) => candidate < highest(seat.ring)
-    :wins(leader) | :learns(leader) => leader == highest(seat.ring)
+    :stops(candidate, _, _) | :rejects(candidate, _, _, _) => candidate < highest(ring)
+    :wins(leader) | :learns(leader) => leader == highest(ring)
   }
 }
 
 pub spec fn Reaction.is_justified(self, seat: Seat) -> Bool {
-  (if @decision is some(decision) { decision.is_justified(seat) }) and every send in @sends {
+  (if @decision is some(decision) { decision.is_justified(seat.ring) }) and every send in @sends {
     send.message.is_justified(seat.next(send.direction), send.direction)
   }
 }

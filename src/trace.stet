@@ -3,6 +3,7 @@ import ./agenda { Tick }
 import ./faults { Crash, Fate }
 import ./node { Ack, Letter, Packet }
 import ./protocol { Decision }
+import ./ring { Ring }
 
 pub type Action =
   | sends(Letter, Fate)  // A protocol message. Each has exactly one of these.
@@ -17,6 +18,10 @@ pub type Action =
 
 // What the node at one position did.
 pub data Event { tick: Tick, position: Size, action: Action }
+
+pub spec fn Event.is_justified(self, ring: Ring) -> Bool {
+  if @action is :decides(decision) { decision.is_justified(ring) }
+}
 
 pub data Totals {
   messages: Int,
