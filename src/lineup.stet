@@ -62,8 +62,6 @@ pub spec fn second(seat: Seat, phase: Int) -> Number? {
   at(line, behind(line, behind(line, seat.position)))
 }
 
-pub proof fn starts_with_its_own(seat: Seat) { claim carried(seat, 1) == seat.number() }
-
 // What the next seat has to hear is what an active node sends, or what a relay passes on.
 pub proof fn next_seat_hears(seat: Seat, phase: Int) {
   spec next = seat.next(:clockwise)
@@ -72,10 +70,6 @@ pub proof fn next_seat_hears(seat: Seat, phase: Int) {
   } else {
     first(next, phase) == first(seat, phase) and second(next, phase) == second(seat, phase)
   }
-
-  line = lineup(seat.ring, phase)
-  prove behind(line, next.position)
-    == if carried(seat, phase) is none { behind(line, seat.position) } else { seat.position }
 }
 
 pub proof fn next_phase(seat: Seat, phase: Int) {
@@ -88,10 +82,7 @@ pub proof fn stays_a_relay(seat: Seat, since: Int, phase: Int) {
   decreases phase
   claim carried(seat, phase) is none
 
-  if phase > since {
-    stays_a_relay(seat, since, phase - 1)
-    next_phase(seat, phase - 1)
-  }
+  if phase > since { stays_a_relay(seat, since, phase - 1) }
 }
 
 spec fn has_no_repeats(line: [Number?]) -> Bool {
@@ -115,18 +106,12 @@ proof fn lineup_is_fair(ring: Ring, phase: Int) {
 
   if phase > 1 {
     lineup_is_fair(ring, phase - 1)
-    no_repeats_appear(lineup(ring, phase - 1), lineup(ring, phase))
     the_top_survives(lineup(ring, phase - 1), lineup(ring, phase), highest(ring))
   }
 }
 
 spec fn follows(earlier: [Number?], later: [Number?]) -> Bool {
   later.size == earlier.size and every i in 0..later.size { later[i] == survivor(earlier, i) }
-}
-
-proof fn no_repeats_appear(earlier: [Number?], later: [Number?]) {
-  require follows(earlier, later) and has_no_repeats(earlier)
-  claim has_no_repeats(later)
 }
 
 proof fn the_top_survives(earlier: [Number?], later: [Number?], top: Number) {

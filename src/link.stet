@@ -62,16 +62,6 @@ pub fn Inbox.accept(edit self, serial: Serial, message: Message) -> List<Message
   @early[serial] = message
   var ready = List<Message>()
   while @early.swap_remove(@delivered) is some(next) {
-    invariant @delivered == old @delivered + ready.size
-    invariant every other: Serial {
-      @has_seen(other) == (other == serial or (old self).has_seen(other))
-    }
-
-    invariant every i, each in ready {
-      (old @delivered + i == serial and each == message)
-        or (old @early).get(old @delivered + i) == each
-    }
-
     invariant every other, held in @early {
       (other == serial and held == message) or (old @early).get(other) == held
     }

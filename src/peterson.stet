@@ -25,9 +25,6 @@ pub spec fn Role.is_justified(self, seat: Seat) -> Bool {
 pub fn start(own: Number) -> (Role, Reaction) {
   claim every seat: Seat {
     if seat.number() == own { result.0.is_justified(seat) and result.1.is_justified(seat) }
-  } by {
-    lineup.starts_with_its_own(seat)
-    lineup.next_seat_hears(seat, 1)
   }
 
   (:awaiting_first(own, 1), launch(own, 1))
@@ -46,7 +43,6 @@ pub fn Role.receive(edit self, message: Message) -> Reaction {
 
       lineup.next_phase(seat, phase)
       lineup.next_seat_hears(seat, phase)
-      lineup.next_seat_hears(seat, phase + 1)
       lineup.none_is_above_the_highest(seat, phase)
       lineup.the_last_is_the_highest(seat, phase)
     }

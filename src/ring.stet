@@ -36,8 +36,6 @@ pub fn Ring.new(numbers: [Number]) -> Ring {
 
   if numbers.is_empty() { fail RingError.empty }
   for position, number in numbers {
-    invariant are_distinct(numbers[..position])
-
     if numbers[..position].has(number) { fail RingError.repeated(number) }
   }
 

@@ -41,7 +41,8 @@ pub spec fn Seat.is_reached_by(self, candidate: Number, direction: Direction) ->
   }
 }
 
-// A candidate may leave its own node, or a lower one that it has reached.
+// These two are why Chang-Roberts and Hirschberg-Sinclair work. A candidate only leaves its own
+// node or a lower one, so if it gets home, every other node is lower.
 pub proof fn travels_on(seat: Seat, candidate: Number, direction: Direction) {
   require candidate == seat.number()
     or (candidate > seat.number() and seat.is_reached_by(candidate, direction))
