@@ -18,3 +18,24 @@
 5. Lost packets, repeats and crashes cost retries and time. They never change the leader, the
    eliminations or the number of protocol messages.
 6. Every candidate but the leader is eliminated once, by a higher number, and the report says which.
+
+## Other rules
+- A ring has one node or more. Its numbers are any integers, all different. A lone node elects itself.
+- A bad command line exits with 2, and runs no election. A rate of 100% is refused.
+- Every node is a candidate, and they all start at once. No node knows the ring's size.
+- Phases count from 1, so a Hirschberg-Sinclair probe goes up to 2^(phase - 1) hops. Chang-Roberts
+  has one phase.
+- In Hirschberg-Sinclair, both of a candidate's probes may be stopped. That's two decisions in the
+  trace, and one elimination. Both of the winner's last probes go all the way around, and both count.
+- In Peterson, a node's second message is the candidate that it has just heard. Some texts send the
+  higher of that and its own, which costs the same.
+- A message counts when its node saves it. If a crash keeps it from leaving, the packet that's sent
+  after the restart is a retry.
+- A node's step is starting up, or handling one packet. It can crash before it saves, between saving
+  and sending, or after sending. It's then down for 1 to 20 ticks, and misses what comes meanwhile.
+- A packet takes 1 to 3 ticks, and its repeat up to 30, so packets overtake each other. A node retries
+  every 7 ticks, so it never does unless something was lost or a node crashed.
+- A run goes on until every message is acknowledged, and its totals include all of that.
+- The algorithms always run in the same order, each from the same seed. So one's report is the same
+  whether or not the others run.
+- A run keeps its whole trace in memory: about 150 MB for Chang-Roberts's worst case on 1,000 nodes.

@@ -1,3 +1,71 @@
 # Elections Around a Ring
 
-A command that runs three leader elections on one ring of numbered nodes. SPEC.md describes it.
+`elect` runs the Chang-Roberts, Hirschberg-Sinclair and Peterson elections on one ring of numbered
+nodes. The simulated links lose and repeat packets, and the nodes crash and resume from what they
+saved. It draws each candidate's reach in each phase, explains each elimination, and counts protocol
+messages apart from retries.
+
+## Running it
+
+    stet build -o tmp/elect
+    tmp/elect 3 7 1 8 2                      # the nodes' numbers, clockwise
+    tmp/elect $(seq 64 -1 1) --brief         # just the costs, in Chang-Roberts's worst case
+    tmp/elect 3 7 1 8 2 --loss 40 --repeat 30 --crash 20 --seed 7    # same messages, more retries
+    tmp/elect 3 7 1 8 2 -a peterson --trace | grep -c '^message '    # 30, as reported
+
+`--help` lists the options. Here's one phase of Hirschberg-Sinclair, from the first run. A candidate
+starts at `o`, reaches each `+`, and is eliminated at `x`. The two ends of a row are joined.
+
+    Phase 2: 2 candidates, 14 messages, probes of up to 2 hops
+           3   7   1   8   2
+      7  --+<--o-->+-->x   +<-  6 messages
+      8  ->+   +<--+<--o-->+--  8 messages
+
+      7 is out: it's lower than node 8 (2 hops clockwise).
+      8 goes on: both replies come back.
+
+The report ends with a table of costs. Each count in it is of lines in `--trace`.
+
+| Column | What it counts | Its lines |
+|-|-|-|
+| messages | Protocol messages, once for each hop, including the announcement | start with `message` |
+| retries | Messages that were sent again, after a timeout or a restart | start with `retry` |
+| acks | Acknowledgments | start with `ack` |
+| lost, repeated | Packets of any of those kinds that the network lost or repeated | end with `[lost]`, `[repeated]` |
+| ignored | Messages that came to a node that already had them | start with `ignored` |
+| crashes | Crashes of any node | start with `crash` |
+
+## What's proved
+These hold for every ring, algorithm, seed and rate of faults.
+- **One leader.** Any node that knows a leader knows the same one, which is the node with the highest
+  number. That number is never eliminated.
+- **Repeats do nothing.** A message that a node has already received changes nothing in it, and leads
+  to no decision and no new message. A node never forgets having received one, even in a crash. An
+  ack never affects the election.
+- **Nodes save before they send.** A message leaves only if the node has saved it, and an ack only if
+  the node has saved that the message came.
+- **Totals match the trace.** The totals of messages and of retries count just the events that the
+  trace words as `message` and `retry` lines. Printing those lines and figures is only tested.
+
+## What's checked on every run
+An election is only reported if every node has learned the leader, and each algorithm refuses a
+message that isn't one of its own. Peterson's also refuses one that's out of order. If one of these
+checks failed, the program would panic.
+
+## What's only tested
+- That an election ends, at rates of faults up to 99%.
+- That faults change no decision and no message total.
+- That the phases, each candidate's reach and cost, and the eliminations are the algorithm's. They're
+  compared with a model (src/model.tests) on every ring of up to five nodes, and on generated ones.
+- The drawings, the explanations and the table's other columns.
+
+## Where things are
+| In src/ | What it has |
+|-|-|
+| chang_roberts, hirschberg_sinclair, peterson | Each algorithm's rules for one node |
+| protocol, voter | Their messages, and the announcement that they share |
+| link, node | Serial numbers, acks, and all that a node saves |
+| ring, cluster, agenda, faults | The simulation |
+| trace, phases | The record of an election, and what's worked out from it |
+| main, report, drawing, explanation, narration | The command and its output |
+| seat, lineup | Why only the highest number can win. Start with seat.stet |
