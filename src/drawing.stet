@@ -47,7 +47,9 @@ fn Drawing.link(self, campaign: Campaign, position: Size) -> Text {
   goes_right = @leaves(campaign, position, :clockwise)
   goes_left = @leaves(campaign, next, :counterclockwise)
   if not goes_right and not goes_left { return " ".repeat(@link_width()) }
-  "{if goes_left { "<" } else { "-" }}{"-".repeat(@link_width() - 2)}{if goes_right { ">" } else { "-" }}"
+  left_end = if goes_left { "<" } else { "-" }
+  right_end = if goes_right { ">" } else { "-" }
+  "{left_end}{"-".repeat(@link_width() - 2)}{right_end}"
 }
 
 fn Drawing.mark(self, campaign: Campaign, position: Size) -> Char {

@@ -36,11 +36,18 @@ pub fn verdict(ring: Ring, campaign: Campaign) -> Text {
     :wins => "{candidate} wins: it goes all the way around."
     :goes_on(carrier) if carrier == campaign.origin =>
       "{candidate} goes on: both replies come back."
-    :goes_on(carrier) => "{candidate} goes on: no candidate beside it is higher, so node {ring.numbers[carrier]} takes it over."
-    :stopped(stops) => "{candidate} is out: it's lower than {stops.map(stop => rival(ring, campaign, stop)).join(" and ")}."
+    :goes_on(carrier) => {
+      node = ring.numbers[carrier]
+      "{candidate} goes on: no candidate beside it is higher, so node {node} takes it over."
+    }
+    :stopped(stops) => {
+      rivals = stops.map(stop => rival(ring, campaign, stop)).join(" and ")
+      "{candidate} is out: it's lower than {rivals}."
+    }
     :rejected(judge, behind, ahead) => {
       rivals = higher_neighbors(candidate, behind, ahead)
-      "{candidate} is out: it's lower than {rivals}, so node {ring.numbers[judge]} drops it and only relays."
+      node = ring.numbers[judge]
+      "{candidate} is out: it's lower than {rivals}, so node {node} drops it and only relays."
     }
   }
 }

@@ -81,7 +81,10 @@ fn describe_decision(decision: Decision) -> Text {
     :runs(candidate, phase) => "starts phase {phase} for candidate {candidate}"
     :stops(candidate, phase, direction) =>
       "stops the lower candidate {candidate} going {direction.name} in phase {phase}"
-    :rejects(candidate, phase, behind, ahead) => "rejects the lower candidate {candidate} in phase {phase}, as {max(behind, ahead)} is next to it"
+    :rejects(candidate, phase, behind, ahead) => {
+      rival = max(behind, ahead)
+      "rejects the lower candidate {candidate} in phase {phase}, as {rival} is next to it"
+    }
     :wins(candidate) => "sees that {candidate} has been all the way around, and is the leader"
     :learns(leader) => "learns that {leader} is the leader"
   }

@@ -38,13 +38,11 @@ pub fn print_phases(election: Election) {
 fn print_result(election: Election) {
   totals = Totals.of(election.events)
   informed = election.leaders.count(leader => leader == election.leader())
+  nodes = election.ring.size().with_noun("node", "nodes")
+  retries = totals.retries.with_noun("retry", "retries")
   Console.print("\nAnnouncement: {totals.announcements.with_noun("message", "messages")}")
-  Console.print(
-    "Leader: node {election.leader()}, known to {informed} of {election.ring.size().with_noun("node", "nodes")}"
-  )
-  Console.print(
-    "Total: {totals.messages.with_noun("message", "messages")}, plus {totals.retries.with_noun("retry", "retries")}"
-  )
+  Console.print("Leader: node {election.leader()}, known to {informed} of {nodes}")
+  Console.print("Total: {totals.messages.with_noun("message", "messages")}, plus {retries}")
 }
 
 pub fn print_trace(election: Election) {
