@@ -4,7 +4,7 @@ import ./faults { Crash, Dice, Fate, Faults, retry_delay }
 import ./node { Letter, Node, Output, Packet }
 import ./ring { Number, Ring }
 import ./seat { Seat, highest }
-import ./trace { Action, Event }
+import ./trace { Action, Event, has_retry }
 import ./voter { Algorithm }
 
 // A completed election. That it does complete isn't proved: `elect` panics if one stalls.
@@ -96,6 +96,13 @@ spec fn Cluster.saved_at(self, position: Size) -> Node? {
 spec fn Cluster.decision_count(self) -> Int { @events.count(event => event.action is :decides(_)) }
 
 fn Cluster.power_up(edit self, position: Size) {
+  // A node that has crashed carries on from what it saved, and resends all that it's waiting on.
+  claim if (old self).saved_at(position) is some(node) {
+    identical(@saved_at(position), some(node)) and every letter: Letter {
+      if node.awaits_ack(letter) { has_retry(@events[(old @events).size..], position, letter) }
+    }
+  }
+
   @machines[position].is_up = true
   if @machines[position].crashes > 0 { @record(position, :restarts) }
   if @machines[position].saved is some(node) {

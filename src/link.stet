@@ -27,7 +27,15 @@ pub fn Outbox.post(edit self, message: Message) -> Serial {
   serial
 }
 
-pub fn Outbox.acknowledge(edit self, serial: Serial) { @unacknowledged.swap_remove(serial) }
+pub fn Outbox.acknowledge(edit self, serial: Serial) {
+  claim @posted == old @posted
+  claim every other: Serial {
+    @unacknowledged.get(other)
+      == if other == serial { none } else { (old @unacknowledged).get(other) }
+  }
+
+  @unacknowledged.swap_remove(serial)
+}
 
 // Holds each message that's early until those before it have come.
 pub type Inbox {

@@ -12,6 +12,8 @@ pub data Letter { direction: Direction, serial: Serial, message: Message }
 // The answer to a letter. It travels the opposite way.
 pub data Ack { direction: Direction, serial: Serial }
 
+pub fn Letter.ack(self) -> Ack { Ack { direction: @direction.opposite, serial: @serial } }
+
 pub type Packet = letter(Letter) | ack(Ack)
 
 pub fn Packet.direction(self) -> Direction {
@@ -75,6 +77,11 @@ pub fn Node.receive(edit self, packet: Packet) -> Output {
           and letter.serial == other.serial))
   }
 
+  // It keeps each letter that it has sent until that letter's own ack comes.
+  claim every letter: Letter {
+    if (old self).awaits_ack(letter) { @awaits_ack(letter) == (packet != :ack(letter.ack())) }
+  }
+
   match packet {
     :letter(letter) => @receive_letter(letter)
     :ack(ack) => {
@@ -86,14 +93,14 @@ pub fn Node.receive(edit self, packet: Packet) -> Output {
 
 fn Node.receive_letter(edit self, letter: Letter) -> Output {
   // A repeat is acknowledged too, since it may mean that the first ack was lost.
-  var output = Output {
-    is_repeat: @has_seen(letter),
-    ack: Ack { direction: letter.direction.opposite, serial: letter.serial },
-  }
-
+  var output = Output { is_repeat: @has_seen(letter), ack: letter.ack() }
   ready = @lane(letter.direction).inbox.accept(letter.serial, letter.message)
   for message in ready {
     invariant @remembers_all(output)
+    invariant every sent: Letter {
+      if (old self).awaits_ack(sent) { @awaits_ack(sent) }
+    }
+
     invariant every seat: Seat {
       if (old self).is_justified(seat) and letter.is_justified(seat) {
         @is_justified(seat)
@@ -138,6 +145,9 @@ pub fn Node.awaits_ack(self, letter: Letter) -> Bool {
 // The letters to send again after a crash.
 pub fn Node.unacknowledged(self) -> List<Letter> {
   claim every letter in result { @awaits_ack(letter) }
+  claim every letter: Letter {
+    if @awaits_ack(letter) { result.has(letter) }
+  }
 
   var letters = List<Letter>()
   for direction in Direction.all {

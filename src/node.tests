@@ -59,3 +59,16 @@ test "no repeat changes a node, however late it is" (
   expect sent.size == model.message_total(algorithm, ring.numbers)
   expect nodes.all(node => node.voter.leader == ring.numbers.max())
 }
+
+test "after a crash, a node resends the letters that are unacknowledged, in both directions" {
+  (started, first) = Node.start(:hirschberg_sinclair, 4)
+  var node = started
+  probe = Letter { direction: :clockwise, serial: 0, message: :probe(9, 2, 2) }
+  letters = first.letters + node.receive(:letter(probe)).letters
+  expect letters.size == 3 and Set.of(node.unacknowledged()) == Set.of(letters)
+
+  answered = letters[each(0..3)]
+  _ = node.receive(:ack(answered.ack()))
+  expect node.unacknowledged().size == 2
+  expect Set.of(node.unacknowledged()) == Set.of(letters.filter(letter => letter != answered))
+}

@@ -62,3 +62,9 @@ pub fn Action.fate(self) -> Fate? {
     else => none
   }
 }
+
+pub spec fn has_retry(events: [Event], position: Size, letter: Letter) -> Bool {
+  any event in events {
+    event.position == position and event.action is :retries(sent, _) and sent == letter
+  }
+}
