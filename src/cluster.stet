@@ -2,9 +2,10 @@
 import ./agenda { Agenda }
 import ./faults { Crash, Dice, Fate, Faults, retry_delay }
 import ./node { Letter, Node, Output, Packet }
+import ./protocol { Decision }
 import ./ring { Number, Ring }
 import ./seat { Seat, highest }
-import ./trace { Action, Event, has_retry }
+import ./trace { Action, Event, adds_sends, times_sent }
 import ./voter { Algorithm }
 
 // A completed election. That it does complete isn't proved: `elect` panics if one stalls.
@@ -13,17 +14,32 @@ pub type Election {
   pub readonly ring: Ring,
   pub readonly leaders: List<Number>,  // the leader, according to each node
   pub readonly events: List<Event>,
+  machines: ProofOnly<List<Machine>>,  // what the nodes had saved at the end
 }
   // There's exactly one leader, which is the node with the highest number, and every node knows it.
   claim @leaders.size == @ring.size()
   claim every leader in @leaders { leader == highest(@ring) }
   // The trace never shows the leader eliminated, or anyone else as the winner.
   claim every event in @events { event.is_justified(@ring) }
+  // Each message that a node saved has exactly one `message` line, and no other letter has any.
+  claim shows_what_is_saved(@events, @machines)
 
 pub fn Election.leader(self) -> Number { @leaders[0] }
 
 // What a node runs on. A step works on a copy of what's saved, so a crash leaves only `saved`.
 data Machine { saved: Node? = none, is_up: Bool = false, crashes: Int = 0 }
+
+spec fn has_posted(machines: [Machine], position: Size, letter: Letter) -> Bool {
+  position < machines.size and machines[position].saved is some(node) and node.has_posted(letter)
+}
+
+spec fn shows_what_is_saved(events: [Event], machines: [Machine]) -> Bool {
+  every position: Size {
+    every letter: Letter {
+      times_sent(events, position, letter) == Int(has_posted(machines, position, letter))
+    }
+  }
+}
 
 type Cause =
   | power_up
@@ -63,7 +79,7 @@ pub fn elect(algorithm: Algorithm, ring: Ring, faults: Faults, seed: Int) -> Ele
   for position in 0..ring.size() { cluster.agenda.add(0, Due { position, cause: :power_up }) }
 
   while cluster.agenda.next() is some(due) {
-    invariant cluster.ring == ring
+    invariant cluster.ring == ring and cluster.is_between_steps()
 
     match due.cause {
       :power_up => cluster.power_up(due.position)
@@ -80,7 +96,8 @@ pub fn elect(algorithm: Algorithm, ring: Ring, faults: Faults, seed: Int) -> Ele
     leaders.push(machine.node().voter.leader else panic("the election has stalled"))
   }
 
-  Election { algorithm, ring, leaders, events: take cluster.events }
+  spec saved = cluster.machines
+  Election { algorithm, ring, leaders, events: take cluster.events, machines: proof_only(saved) }
 }
 
 fn Machine.node(self) -> read Node {
@@ -93,13 +110,21 @@ spec fn Cluster.saved_at(self, position: Size) -> Node? {
   if position < @machines.size { @machines[position].saved } else { none }
 }
 
+// In the middle of a step, a node has saved more than the trace shows yet.
+spec fn Cluster.is_between_steps(self) -> Bool { shows_what_is_saved(@events, @machines) }
+
 spec fn Cluster.decision_count(self) -> Int { @events.count(event => event.action is :decides(_)) }
 
 fn Cluster.power_up(edit self, position: Size) {
+  proved require @is_between_steps()
+  claim @is_between_steps()
+
   // A node that has crashed carries on from what it saved, and resends all that it's waiting on.
   claim if (old self).saved_at(position) is some(node) {
     identical(@saved_at(position), some(node)) and every letter: Letter {
-      if node.awaits_ack(letter) { has_retry(@events[(old @events).size..], position, letter) }
+      if node.awaits_ack(letter) {
+        any at in old @events.size..@events.size { @events[at].is_retry(position, letter) }
+      }
     }
   }
 
@@ -107,7 +132,7 @@ fn Cluster.power_up(edit self, position: Size) {
   if @machines[position].crashes > 0 { @record(position, :restarts) }
   if @machines[position].saved is some(node) {
     letters = node.unacknowledged()
-    for letter in letters { @retry(position, letter) }
+    @retry_all(position, letters)
   } else {
     (node, output) = Node.start(@algorithm, @ring.numbers[position])
     @finish_step(position, node, output, @dice.crash())
@@ -116,6 +141,8 @@ fn Cluster.power_up(edit self, position: Size) {
 
 fn Cluster.deliver(edit self, position: Size, packet: Packet) {
   proved require Due { position, cause: :arrival(packet) }.is_justified(@ring)
+  proved require @is_between_steps()
+  claim @is_between_steps()
 
   // A packet only leads to a decision if it's a new letter, which is then saved as seen.
   claim if @decision_count() != (old self).decision_count() {
@@ -140,6 +167,9 @@ fn Cluster.deliver(edit self, position: Size, packet: Packet) {
 }
 
 fn Cluster.time_out(edit self, position: Size, letter: Letter, crashes: Int) {
+  proved require @is_between_steps()
+  claim @is_between_steps()
+
   machine = @machines[position]
   if machine.crashes == crashes and machine.node().awaits_ack(letter) { @retry(position, letter) }
 }
@@ -156,6 +186,15 @@ fn Cluster.finish_step(edit self, position: Size, take node: Node, output: Outpu
     }
   }
 
+  // The output has just the letters that are new in this save.
+  proved require @is_between_steps()
+  proved require every letter: Letter {
+    Int(node.has_posted(letter))
+      == Int(has_posted(@machines, position, letter)) + output.letters.count_of(letter)
+  }
+
+  claim @is_between_steps()
+
   // Decisions count only if they're saved.
   claim if crash != :before_saving { identical(@saved_at(position), some(old node)) }
   claim if crash == :before_saving or output.decisions.is_empty() {
@@ -164,9 +203,9 @@ fn Cluster.finish_step(edit self, position: Size, take node: Node, output: Outpu
 
   if crash != :before_saving {
     @machines[position].saved = node
-    for decision in output.decisions { @record(position, :decides(decision)) }
+    @record_decisions(position, output.decisions)
     if crash == :before_sending {
-      for letter in output.letters { @record(position, :sends(letter, :unsent)) }
+      @hold_back(position, output.letters)
     } else {
       @release(position, output)
     }
@@ -182,19 +221,54 @@ fn Cluster.crash(edit self, position: Size, point: Crash) {
   @agenda.add(@dice.downtime(), Due { position, cause: :power_up })
 }
 
+fn Cluster.record_decisions(edit self, position: Size, decisions: [Decision]) {
+  proved require every decision in decisions { decision.is_justified(@ring) }
+  claim adds_sends(old @events, @events, position, [])
+  claim @decision_count() == (old self).decision_count() + decisions.size
+
+  for decision in decisions { @record(position, :decides(decision)) }
+}
+
+// A message counts once it's saved, even if a crash keeps it from leaving.
+fn Cluster.hold_back(edit self, position: Size, letters: [Letter]) {
+  claim @decision_count() == (old self).decision_count()
+  claim adds_sends(old @events, @events, position, letters)
+
+  for index, letter in letters {
+    invariant adds_sends(old @events, @events, position, letters[..index])
+
+    @record(position, :sends(letter, :unsent))
+  }
+}
+
 fn Cluster.release(edit self, position: Size, output: Output) {
   proved require @saved_at(position) is some(node) and node.remembers_all(output)
   claim @decision_count() == (old self).decision_count()
+  claim adds_sends(old @events, @events, position, output.letters)
 
   if output.ack is some(ack) {
     fate = @transmit(position, :ack(ack))
     @record(position, :acknowledges(ack, fate))
   }
 
-  for letter in output.letters {
+  for index, letter in output.letters {
+    invariant adds_sends(old @events, @events, position, output.letters[..index])
+
     fate = @transmit_letter(position, letter)
     @record(position, :sends(letter, fate))
   }
+}
+
+fn Cluster.retry_all(edit self, position: Size, letters: [Letter]) {
+  proved require @saved_at(position) is some(node)
+    and every letter in letters { node.awaits_ack(letter) }
+  claim adds_sends(old @events, @events, position, [])
+  claim @events.size == old @events.size + letters.size
+  claim every index, letter in letters {
+    @events[old @events.size + index].is_retry(position, letter)
+  }
+
+  for letter in letters { @retry(position, letter) }
 }
 
 fn Cluster.retry(edit self, position: Size, letter: Letter) {

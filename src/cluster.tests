@@ -1,6 +1,6 @@
 import ./faults { Percent }
 import ./model
-import ./protocol { Decision }
+import ./ring { Direction }
 import ./trace { Totals }
 
 // The rates stop short of 99 only to save time. A test below has the highest ones.
@@ -18,10 +18,36 @@ fn decisions(election: Election) -> Map<(Size, Decision), Int> {
   counts
 }
 
+// Each link's `message` lines count up from 0. Only those letters are retried, and each is received
+// once, by the neighbor that it was sent to.
+fn expect_one_line_for_each_message(election: Election) {
+  var sent = Set<(Size, Letter)>(), received = Set<(Size, Letter)>()
+  var counts = Map<(Size, Direction), Int>()
+  for event in election.events {
+    match event.action {
+      :sends(letter, _) => {
+        expect letter.serial == (counts.get((event.position, letter.direction)) else 0)
+        counts.increment((event.position, letter.direction))
+        sent.add((event.position, letter))
+      }
+      :retries(letter, _) => expect sent.has((event.position, letter))
+      :receives(letter) => {
+        sender = election.ring.neighbor(event.position, letter.direction.opposite)
+        expect sent.has((sender, letter)) and not received.has((sender, letter))
+        received.add((sender, letter))
+      }
+      else => {}
+    }
+  }
+
+  expect received == sent
+}
+
 fn expect_unharmed(algorithm: Algorithm, numbers: [Int], faults: Faults, seed: Int) {
   election = elect(algorithm, Ring(numbers), faults, seed)
   expect election.leaders.map(leader => some(leader)) == List.filled(numbers.size, numbers.max())
   expect decisions(election) == decisions(elect(algorithm, Ring(numbers), Faults {}, 0))
+  expect_one_line_for_each_message(election)
 
   totals = Totals.of(election.events)
   expect totals.messages == model.message_total(algorithm, numbers)

@@ -1,5 +1,6 @@
 // The two ends of a one-way link. They turn packets that may be lost, repeated or overtaken into
 // messages that arrive once and in order.
+import ./history { History }
 import ./protocol { Message }
 
 // A message's place among all that are sent on its link, counting from 0.
@@ -9,13 +10,22 @@ pub type Serial = Size
 pub type Outbox {
   pub readonly posted: Size = 0,
   pub readonly unacknowledged: Map<Serial, Message> = Map(),
+  history: History<Message> = History(),  // every message so far, by its serial
 }
-  claim every serial, _ in @unacknowledged { serial < @posted }
+  claim @history.list().size == @posted
+  claim every serial, message in @unacknowledged {
+    serial < @posted and @history.list()[serial] == message
+  }
+
+pub spec fn Outbox.has_posted(self, serial: Serial, message: Message) -> Bool {
+  serial < @history.list().size and @history.list()[serial] == message
+}
 
 pub fn Outbox.new() -> Outbox { Outbox {} }
 
 pub fn Outbox.post(edit self, message: Message) -> Serial {
   claim result == old @posted and @posted == result + 1
+  claim @history.list() == (old @history).list() + [message]
   claim every serial: Serial {
     @unacknowledged.get(serial)
       == if serial == result { message } else { (old @unacknowledged).get(serial) }
@@ -23,12 +33,13 @@ pub fn Outbox.post(edit self, message: Message) -> Serial {
 
   serial = @posted
   @posted += 1
+  @history.add(message)
   @unacknowledged[serial] = message
   serial
 }
 
 pub fn Outbox.acknowledge(edit self, serial: Serial) {
-  claim @posted == old @posted
+  claim @posted == old @posted and identical(@history, old @history)
   claim every other: Serial {
     @unacknowledged.get(other)
       == if other == serial { none } else { (old @unacknowledged).get(other) }

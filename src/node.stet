@@ -42,6 +42,10 @@ pub type Node {
 
 pub fn Node.start(algorithm: Algorithm, number: Number) -> (Node, Output) {
   claim result.0.remembers_all(result.1)
+  claim every letter: Letter {
+    result.1.letters.count_of(letter) == Int(result.0.has_posted(letter))
+  }
+
   claim every seat: Seat {
     if seat.number() == number { result.0.is_justified(seat) and result.1.is_justified(seat) }
   }
@@ -54,6 +58,7 @@ pub fn Node.start(algorithm: Algorithm, number: Number) -> (Node, Output) {
 
 pub fn Node.receive(edit self, packet: Packet) -> Output {
   claim @remembers_all(result)
+  claim @has_posted_just(result.letters, old self)
   claim every seat: Seat {
     if (old self).is_justified(seat) and packet.is_justified(seat) {
       @is_justified(seat) and result.is_justified(seat)
@@ -92,11 +97,16 @@ pub fn Node.receive(edit self, packet: Packet) -> Output {
 }
 
 fn Node.receive_letter(edit self, letter: Letter) -> Output {
+  claim every sent: Letter {
+    if (old self).awaits_ack(sent) { @awaits_ack(sent) }
+  }
+
   // A repeat is acknowledged too, since it may mean that the first ack was lost.
   var output = Output { is_repeat: @has_seen(letter), ack: letter.ack() }
   ready = @lane(letter.direction).inbox.accept(letter.serial, letter.message)
   for message in ready {
     invariant @remembers_all(output)
+    invariant @has_posted_just(output.letters, old self)
     invariant every sent: Letter {
       if (old self).awaits_ack(sent) { @awaits_ack(sent) }
     }
@@ -118,6 +128,15 @@ fn Node.receive_letter(edit self, letter: Letter) -> Output {
 
 fn Node.carry_out(edit self, reaction: Reaction, edit output: Output) {
   claim if (old self).remembers_all(old output) { @remembers_all(output) }
+  claim every letter: Letter {
+    if (old self).awaits_ack(letter) { @awaits_ack(letter) }
+  }
+
+  claim every letter: Letter {
+    Int(@has_posted(letter)) - output.letters.count_of(letter)
+      == Int((old self).has_posted(letter)) - (old output).letters.count_of(letter)
+  }
+
   claim every seat: Seat {
     if (old self).is_justified(seat)
         and (old output).is_justified(seat)
@@ -128,6 +147,11 @@ fn Node.carry_out(edit self, reaction: Reaction, edit output: Output) {
 
   if reaction.decision is some(decision) { output.decisions.push(decision) }
   for send in reaction.sends {
+    invariant every letter: Letter {
+      Int(@has_posted(letter)) - output.letters.count_of(letter)
+        == Int((old self).has_posted(letter)) - (old output).letters.count_of(letter)
+    }
+
     serial = @lane(send.direction).outbox.post(send.message)
     output.letters.push(Letter { direction: send.direction, serial, message: send.message })
   }
@@ -157,6 +181,18 @@ pub fn Node.unacknowledged(self) -> List<Letter> {
   }
 
   letters
+}
+
+// Whether the letter is one of the node's protocol messages, even if it's been acknowledged since.
+pub spec fn Node.has_posted(self, letter: Letter) -> Bool {
+  @lane(letter.direction).outbox.has_posted(letter.serial, letter.message)
+}
+
+// Whether these are the letters that the node has posted since it was `earlier`, each listed once.
+pub spec fn Node.has_posted_just(self, letters: [Letter], earlier: Node) -> Bool {
+  every letter: Letter {
+    Int(@has_posted(letter)) == Int(earlier.has_posted(letter)) + letters.count_of(letter)
+  }
 }
 
 // Whether the node has a record of the packet that it sends: the letter itself, so that it can be

@@ -6,7 +6,7 @@ import ./protocol { Decision }
 import ./ring { Ring }
 
 pub type Action =
-  | sends(Letter, Fate)  // A protocol message. Each has exactly one of these.
+  | sends(Letter, Fate)  // A protocol message, on its first try.
   | retries(Letter, Fate)
   | acknowledges(Ack, Fate)
   | receives(Letter)
@@ -63,8 +63,28 @@ pub fn Action.fate(self) -> Fate? {
   }
 }
 
-pub spec fn has_retry(events: [Event], position: Size, letter: Letter) -> Bool {
-  any event in events {
-    event.position == position and event.action is :retries(sent, _) and sent == letter
+// How many `message` lines the trace has for one letter of the node at `position`.
+pub spec fn times_sent(events: [Event], position: Size, letter: Letter) -> Int {
+  events.count(event => {
+    event.position == position and event.action is :sends(sent, _) and sent == letter
+  })
+}
+
+// Whether the `message` lines that `later` has beyond `earlier` are one for each of these letters.
+pub spec fn adds_sends(
+  earlier: [Event],
+  later: [Event],
+  position: Size,
+  letters: [Letter],
+) -> Bool {
+  every at: Size {
+    every letter: Letter {
+      added = if at == position { letters.count_of(letter) } else { 0 }
+      times_sent(later, at, letter) == times_sent(earlier, at, letter) + added
+    }
   }
+}
+
+pub spec fn Event.is_retry(self, position: Size, letter: Letter) -> Bool {
+  @position == position and @action is :retries(sent, _) and sent == letter
 }
