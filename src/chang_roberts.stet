@@ -6,7 +6,7 @@ import ./seat { Seat }
 
 pub fn start(own: Number) -> Reaction {
   claim every seat: Seat {
-    if seat.number() == own { result.is_justified(seat) }
+    if seat.is_for(:chang_roberts, own) { result.is_justified(seat) }
   }
 
   Reaction { ..Reaction.sending(:clockwise, :nomination(own)), decision: :runs(own, 1) }
@@ -14,7 +14,9 @@ pub fn start(own: Number) -> Reaction {
 
 pub fn receive(own: Number, message: Message) -> Reaction {
   claim every seat: Seat {
-    if seat.number() == own and message.is_justified(seat, :clockwise) { result.is_justified(seat) }
+    if seat.is_for(:chang_roberts, own) and message.is_justified(seat, :clockwise) {
+      result.is_justified(seat)
+    }
   }
 
   :nomination(candidate) = message else panic("Chang-Roberts has only nominations")

@@ -19,8 +19,10 @@ pub type Election {
   // There's exactly one leader, which is the node with the highest number, and every node knows it.
   claim @leaders.size == @ring.size()
   claim every leader in @leaders { leader == highest(@ring) }
-  // The trace never shows the leader eliminated, or anyone else as the winner.
-  claim every event in @events { event.is_justified(@ring) }
+  // The trace never shows a candidate eliminated by a lower number, the leader eliminated, or
+  // anyone else as the winner. Each decision is the algorithm's own, for that place on the ring.
+  claim every event in @events { event.is_fair(@ring) }
+  claim every event in @events { event.is_justified(@algorithm, @ring) }
   // Each message that a node saved has exactly one `message` line, and no other letter has any.
   claim shows_what_is_saved(@events, @machines)
 
@@ -60,15 +62,19 @@ type Cluster {
   // Whatever is saved, on its way or on record is justified. See seat.stet.
   claim @machines.size == @ring.size()
   claim every position, machine in @machines {
-    if machine.saved is some(node) { node.is_justified(Seat { ring: @ring, position }) }
+    if machine.saved is some(node) {
+      node.is_justified(Seat { algorithm: @algorithm, ring: @ring, position })
+    }
   }
-  claim every due in @agenda.items() { due.is_justified(@ring) }
-  claim every event in @events { event.is_justified(@ring) }
-  claim every method { @ring == old @ring }
+  claim every due in @agenda.items() { due.is_justified(@algorithm, @ring) }
+  claim every event in @events { event.is_justified(@algorithm, @ring) }
+  claim every method { @ring == old @ring and @algorithm == old @algorithm }
 
-spec fn Due.is_justified(self, ring: Ring) -> Bool {
+spec fn Due.is_justified(self, algorithm: Algorithm, ring: Ring) -> Bool {
   @position < ring.size()
-    and if @cause is :arrival(packet) { packet.is_justified(Seat { ring, position: @position }) }
+    and if @cause is :arrival(packet) {
+      packet.is_justified(Seat { algorithm, ring, position: @position })
+    }
 }
 
 pub fn elect(algorithm: Algorithm, ring: Ring, faults: Faults, seed: Int) -> Election {
@@ -79,7 +85,7 @@ pub fn elect(algorithm: Algorithm, ring: Ring, faults: Faults, seed: Int) -> Ele
   for position in 0..ring.size() { cluster.agenda.add(0, Due { position, cause: :power_up }) }
 
   while cluster.agenda.next() is some(due) {
-    invariant cluster.ring == ring and cluster.is_between_steps()
+    invariant cluster.ring == ring and cluster.algorithm == algorithm and cluster.is_between_steps()
 
     match due.cause {
       :power_up => cluster.power_up(due.position)
@@ -96,6 +102,10 @@ pub fn elect(algorithm: Algorithm, ring: Ring, faults: Faults, seed: Int) -> Ele
     leaders.push(machine.node().voter.leader else panic("the election has stalled"))
   }
 
+  prove every event in cluster.events { event.is_fair(ring) } by {
+    trace.justified_is_fair(event, algorithm, ring)
+  }
+
   spec saved = cluster.machines
   Election { algorithm, ring, leaders, events: take cluster.events, machines: proof_only(saved) }
 }
@@ -104,7 +114,9 @@ fn Machine.node(self) -> read Node {
   @saved else panic("a machine saves in its first step, or else crashes")
 }
 
-spec fn Cluster.seat(self, position: Size) -> Seat { Seat { ring: @ring, position } }
+spec fn Cluster.seat(self, position: Size) -> Seat {
+  Seat { algorithm: @algorithm, ring: @ring, position }
+}
 
 spec fn Cluster.saved_at(self, position: Size) -> Node? {
   if position < @machines.size { @machines[position].saved } else { none }
@@ -140,7 +152,7 @@ fn Cluster.power_up(edit self, position: Size) {
 }
 
 fn Cluster.deliver(edit self, position: Size, packet: Packet) {
-  proved require Due { position, cause: :arrival(packet) }.is_justified(@ring)
+  proved require Due { position, cause: :arrival(packet) }.is_justified(@algorithm, @ring)
   proved require @is_between_steps()
   claim @is_between_steps()
 
@@ -222,7 +234,8 @@ fn Cluster.crash(edit self, position: Size, point: Crash) {
 }
 
 fn Cluster.record_decisions(edit self, position: Size, decisions: [Decision]) {
-  proved require every decision in decisions { decision.is_justified(@ring) }
+  proved require position < @ring.size()
+    and every decision in decisions { decision.is_justified(@seat(position)) }
   claim adds_sends(old @events, @events, position, [])
   claim @decision_count() == (old self).decision_count() + decisions.size
 
@@ -298,7 +311,9 @@ fn Cluster.transmit(edit self, position: Size, packet: Packet) -> Fate {
 }
 
 fn Cluster.record(edit self, position: Size, action: Action) {
-  proved require if action is :decides(decision) { decision.is_justified(@ring) }
+  proved require if action is :decides(decision) {
+    position < @ring.size() and decision.is_justified(@seat(position))
+  }
 
   @events.push(Event { tick: @agenda.now, position, action })
 }

@@ -3,16 +3,20 @@
 // replies to go on, so a loser is never told: it just keeps waiting.
 import ./protocol { Message, Phase, Reaction, Send }
 import ./ring { Direction, Number }
-import ./seat { Seat }
+import ./seat { Seat, probe_range }
 
 pub type Candidacy { phase: Phase = 1, has_one_reply: Bool = false, has_won: Bool = false }
 
 // How many hops a probe may go.
-pub fn reach(phase: Phase) -> Int { 1 << (phase - 1) }
+pub fn reach(phase: Phase) -> Int {
+  claim result == probe_range(phase)
+
+  1 << (phase - 1)
+}
 
 pub fn start(own: Number) -> (Candidacy, Reaction) {
   claim every seat: Seat {
-    if seat.number() == own { result.1.is_justified(seat) }
+    if seat.is_for(:hirschberg_sinclair, own) { result.1.is_justified(seat) }
   }
 
   (Candidacy {}, launch(own, 1))
@@ -25,7 +29,9 @@ pub fn Candidacy.receive(
   message: Message,
 ) -> Reaction {
   claim every seat: Seat {
-    if seat.number() == own and message.is_justified(seat, direction) { result.is_justified(seat) }
+    if seat.is_for(:hirschberg_sinclair, own) and message.is_justified(seat, direction) {
+      result.is_justified(seat)
+    }
   }
 
   match message {

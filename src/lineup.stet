@@ -143,11 +143,13 @@ spec fn ahead(line: [Number?], position: Int) -> Int {
   line.find_where(candidate => candidate is not none) else -1
 }
 
-pub proof fn none_is_above_the_highest(seat: Seat, phase: Int) {
-  claim if carried(seat, phase) is some(candidate) { candidate <= highest(seat.ring) }
-  claim if second(seat, phase) is some(candidate) { candidate <= highest(seat.ring) }
+pub proof fn all_are_on_the_ring(ring: Ring, phase: Int) {
+  decreases phase
+  claim every entry in lineup(ring, phase) {
+    if entry is some(candidate) { ring.numbers.has(candidate) }
+  }
 
-  lineup_is_fair(seat.ring, phase)
+  if phase > 1 { all_are_on_the_ring(ring, phase - 1) }
 }
 
 pub proof fn the_last_is_the_highest(seat: Seat, phase: Int) {

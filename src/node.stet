@@ -47,7 +47,9 @@ pub fn Node.start(algorithm: Algorithm, number: Number) -> (Node, Output) {
   }
 
   claim every seat: Seat {
-    if seat.number() == number { result.0.is_justified(seat) and result.1.is_justified(seat) }
+    if seat.is_for(algorithm, number) {
+      result.0.is_justified(seat) and result.1.is_justified(seat)
+    }
   }
 
   (voter, reaction) = Voter.start(algorithm, number)
@@ -219,7 +221,7 @@ pub spec fn Packet.is_justified(self, seat: Seat) -> Bool {
 }
 
 pub spec fn Output.is_justified(self, seat: Seat) -> Bool {
-  (every decision in @decisions { decision.is_justified(seat.ring) })
+  (every decision in @decisions { decision.is_justified(seat) })
     and every letter in @letters { letter.is_justified(seat.next(letter.direction)) }
 }
 

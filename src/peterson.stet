@@ -14,7 +14,7 @@ pub type Role =
 
 // Whether the role agrees with the ring's lineups.
 pub spec fn Role.is_justified(self, seat: Seat) -> Bool {
-  match self {
+  seat.algorithm == :peterson and match self {
     :awaiting_first(carried, phase) => lineup.carried(seat, phase) == carried
     :awaiting_second(carried, phase, nearest) =>
       lineup.carried(seat, phase) == carried and lineup.first(seat, phase) == nearest
@@ -24,7 +24,7 @@ pub spec fn Role.is_justified(self, seat: Seat) -> Bool {
 
 pub fn start(own: Number) -> (Role, Reaction) {
   claim every seat: Seat {
-    if seat.number() == own { result.0.is_justified(seat) and result.1.is_justified(seat) }
+    if seat.is_for(:peterson, own) { result.0.is_justified(seat) and result.1.is_justified(seat) }
   }
 
   (:awaiting_first(own, 1), launch(own, 1))
@@ -43,7 +43,6 @@ pub fn Role.receive(edit self, message: Message) -> Reaction {
 
       lineup.next_phase(seat, phase)
       lineup.next_seat_hears(seat, phase)
-      lineup.none_is_above_the_highest(seat, phase)
       lineup.the_last_is_the_highest(seat, phase)
     }
   }

@@ -1,7 +1,7 @@
 // What the nodes say to each other in an election, and what they conclude from it.
 import ./lineup
-import ./ring { Direction, Number, Ring }
-import ./seat { Seat, highest }
+import ./ring { Direction, Number }
+import ./seat { Seat, highest, probe_range }
 
 // Phases are counted from 1.
 pub type Phase = Int where it >= 1
@@ -42,26 +42,45 @@ pub fn Reaction.sending(direction: Direction, message: Message) -> Reaction {
 // Whether the message may arrive at this seat. See seat.stet.
 pub spec fn Message.is_justified(self, seat: Seat, direction: Direction) -> Bool {
   match self {
-    :nomination(candidate) => seat.is_reached_by(candidate, :clockwise)
-    :probe(candidate, _, _) => seat.is_reached_by(candidate, direction)
+    :nomination(candidate) => direction == :clockwise and seat.is_reached_by(candidate, direction)
+    :probe(candidate, phase, hops_left) => seat.is_reached_by(candidate, direction)
+      and hops_left >= 1
+      and seat.hops_from(candidate, direction) + hops_left - 1 == probe_range(phase)
     :reply(_, _) => true
-    :first(candidate, phase) => lineup.first(seat, phase) == candidate
-    :second(candidate, phase) => lineup.second(seat, phase) == candidate
+    :first(candidate, phase) => direction == :clockwise and lineup.first(seat, phase) == candidate
+    :second(candidate, phase) => direction == :clockwise and lineup.second(seat, phase) == candidate
     :announcement(leader) => leader == highest(seat.ring)
   }
 }
 
-// Only the highest number is declared the leader, and it's never eliminated.
-pub spec fn Decision.is_justified(self, ring: Ring) -> Bool {
+// Whether the node at this seat may make the decision.
+pub spec fn Decision.is_justified(self, seat: Seat) -> Bool {
   match self {
-    :runs(_, _) => true
-    :stops(candidate, _, _) | :rejects(candidate, _, _, _) => candidate < highest(ring)
-    :wins(leader) | :learns(leader) => leader == highest(ring)
+    :runs(candidate, phase) => match seat.algorithm {
+      :chang_roberts => candidate == seat.number() and phase == 1
+      :hirschberg_sinclair => candidate == seat.number()
+      :peterson => lineup.carried(seat, phase) == candidate
+    }
+    // The node is the first higher one that the candidate meets.
+    :stops(candidate, phase, direction) => candidate < seat.number()
+      and seat.is_reached_by(candidate, direction)
+      and match seat.algorithm {
+        :chang_roberts => phase == 1 and direction == :clockwise
+        :hirschberg_sinclair => seat.hops_from(candidate, direction) <= probe_range(phase)
+        :peterson => false
+      }
+    // The rivals are the candidates on either side of it in that phase, and one of them is higher.
+    :rejects(candidate, phase, behind, ahead) => candidate < max(behind, ahead)
+      and seat.algorithm == :peterson
+      and lineup.second(seat, phase) == behind
+      and lineup.first(seat, phase) == candidate
+      and lineup.carried(seat, phase) == ahead
+    :wins(leader) | :learns(leader) => leader == highest(seat.ring)
   }
 }
 
 pub spec fn Reaction.is_justified(self, seat: Seat) -> Bool {
-  (if @decision is some(decision) { decision.is_justified(seat.ring) }) and every send in @sends {
+  (if @decision is some(decision) { decision.is_justified(seat) }) and every send in @sends {
     send.message.is_justified(seat.next(send.direction), send.direction)
   }
 }

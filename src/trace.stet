@@ -1,9 +1,12 @@
 // The record of an election. Every figure in a report is worked out from it.
 import ./agenda { Tick }
 import ./faults { Crash, Fate }
+import ./lineup
 import ./node { Ack, Letter, Packet }
 import ./protocol { Decision }
 import ./ring { Ring }
+import ./seat { Seat, highest }
+import ./voter { Algorithm }
 
 pub type Action =
   | sends(Letter, Fate)  // A protocol message, on its first try.
@@ -19,8 +22,34 @@ pub type Action =
 // What the node at one position did.
 pub data Event { tick: Tick, position: Size, action: Action }
 
-pub spec fn Event.is_justified(self, ring: Ring) -> Bool {
-  if @action is :decides(decision) { decision.is_justified(ring) }
+pub spec fn Event.is_justified(self, algorithm: Algorithm, ring: Ring) -> Bool {
+  if @action is :decides(decision) {
+    @position < ring.size() and decision.is_justified(Seat { algorithm, ring, position: @position })
+  }
+}
+
+// What has to be true of a decision whatever the algorithm: only a higher number on the ring
+// eliminates a candidate, so never the highest, and nobody else is declared the leader.
+pub spec fn Event.is_fair(self, ring: Ring) -> Bool {
+  if @action is :decides(decision) {
+    @position < ring.size() and match decision {
+      :runs(candidate, _) => ring.numbers.has(candidate)
+      :stops(candidate, _, _) => candidate < ring.numbers[@position] <= highest(ring)
+      :rejects(candidate, _, behind, ahead) => ring.numbers.has(behind)
+        and ring.numbers.has(ahead)
+        and candidate < max(behind, ahead) <= highest(ring)
+      :wins(leader) | :learns(leader) => leader == highest(ring)
+    }
+  }
+}
+
+pub proof fn justified_is_fair(event: Event, algorithm: Algorithm, ring: Ring) {
+  require event.is_justified(algorithm, ring)
+  claim event.is_fair(ring)
+
+  if event.action is :decides(:runs(_, phase) | :rejects(_, phase, _, _)) {
+    lineup.all_are_on_the_ring(ring, phase)
+  }
 }
 
 pub data Totals {

@@ -23,12 +23,18 @@ pub type Voter { number: Number, progress: Progress, pub readonly leader: Number
 pub spec fn Voter.is_justified(self, seat: Seat) -> Bool {
   @number == seat.number()
     and (if @leader is some(leader) { leader == highest(seat.ring) })
-    and (if @progress is :peterson(role) { role.is_justified(seat) })
+    and match @progress {
+      :chang_roberts => seat.algorithm == :chang_roberts
+      :hirschberg_sinclair(_) => seat.algorithm == :hirschberg_sinclair
+      :peterson(role) => role.is_justified(seat)
+    }
 }
 
 pub fn Voter.start(algorithm: Algorithm, number: Number) -> (Voter, Reaction) {
   claim every seat: Seat {
-    if seat.number() == number { result.0.is_justified(seat) and result.1.is_justified(seat) }
+    if seat.is_for(algorithm, number) {
+      result.0.is_justified(seat) and result.1.is_justified(seat)
+    }
   }
 
   match algorithm {
