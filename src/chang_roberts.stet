@@ -1,8 +1,17 @@
 // Chang-Roberts. Each node sends its number clockwise, and passes on only the numbers that are
 // higher than its own. So only the highest gets home. There's one phase, and nothing to remember.
-import ./protocol { Message, Reaction }
+import ./protocol { Deed, Message, Reaction, Send }
 import ./ring { Number }
 import ./seat { Seat }
+
+pub spec fn may_have_done(own: Number, heard: [Send], deed: Deed) -> Bool {
+  match deed {
+    :sends(send) => send.message == :nomination(own) or heard.has(send)
+    :decides(:stops(candidate, _, _) | :wins(candidate)) =>
+      heard.has(Send { direction: :clockwise, message: :nomination(candidate) })
+    :decides(_) => true
+  }
+}
 
 pub fn start(own: Number) -> Reaction {
   claim every seat: Seat {

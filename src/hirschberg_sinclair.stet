@@ -1,7 +1,7 @@
 // Hirschberg-Sinclair. A candidate sends a probe each way, twice as far in each phase. A higher
 // node stops a probe, and one that goes its whole distance gets a reply. The candidate needs both
 // replies to go on, so a loser is never told: it just keeps waiting.
-import ./protocol { Message, Phase, Reaction, Send }
+import ./protocol { Deed, Message, Phase, Reaction, Send }
 import ./ring { Direction, Number }
 import ./seat { Seat, probe_range }
 
@@ -12,6 +12,31 @@ pub fn reach(phase: Phase) -> Int {
   claim result == probe_range(phase)
 
   1 << (phase - 1)
+}
+
+pub spec fn Candidacy.may_have_done(self, seat: Seat, heard: [Send], deed: Deed) -> Bool {
+  match deed {
+    :sends(send) => match send.message {
+      :probe(candidate, phase, _) if candidate == seat.number() => phase <= @phase
+      :probe(candidate, phase, _) => has_probe(heard, candidate, phase, send.direction)
+      :reply(candidate, phase)
+        if seat.hops_from(candidate, send.direction.opposite) == probe_range(phase) =>
+          has_probe(heard, candidate, phase, send.direction.opposite)
+      else => heard.has(send)
+    }
+    :decides(:runs(_, phase)) => phase <= @phase
+    :decides(:stops(candidate, phase, direction)) => has_probe(heard, candidate, phase, direction)
+    :decides(_) => @has_won
+  }
+}
+
+spec fn has_probe(heard: [Send], candidate: Number, phase: Phase, direction: Direction) -> Bool {
+  any send in heard {
+    send.direction == direction
+      and send.message is :probe(sender, sent_in, _)
+      and sender == candidate
+      and sent_in == phase
+  }
 }
 
 pub fn start(own: Number) -> (Candidacy, Reaction) {

@@ -73,7 +73,7 @@ pub fn Node.receive(edit self, packet: Packet) -> Output {
     identical(self, old self) and result.decisions.is_empty() and result.letters.is_empty()
   }
 
-  claim if packet is :ack(_) { @voter == old @voter and result == Output {} }
+  claim if packet is :ack(_) { identical(@voter, old @voter) and result == Output {} }
 
   // The node has seen just the letters that it has received, and it never forgets one.
   claim every other: Letter {

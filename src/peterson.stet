@@ -3,7 +3,7 @@
 // both of its neighbors, the node carries that from then on. Otherwise that candidate is out, and
 // the node becomes a relay. Two neighbors can't both survive, so each phase at least halves them.
 import ./lineup
-import ./protocol { Message, Phase, Reaction }
+import ./protocol { Deed, Message, Phase, Reaction, Send }
 import ./ring { Number }
 import ./seat { Seat }
 
@@ -19,6 +19,25 @@ pub spec fn Role.is_justified(self, seat: Seat) -> Bool {
     :awaiting_second(carried, phase, nearest) =>
       lineup.carried(seat, phase) == carried and lineup.first(seat, phase) == nearest
     :relay(last_active) => lineup.carried(seat, last_active + 1) is none
+  }
+}
+
+pub spec fn Role.may_have_done(self, heard: [Send], deed: Deed) -> Bool {
+  latest = match self {
+    :awaiting_first(_, phase) | :awaiting_second(_, phase, _) | :relay(phase) => phase
+  }
+
+  match deed {
+    :sends(send) => match send.message {
+      :first(_, phase) | :second(_, phase) if phase > latest =>
+        self is :relay(_) and heard.has(send)
+      :second(_, phase) => phase < latest or self is not :awaiting_first(_, _)
+      else => true
+    }
+    :decides(:runs(_, phase)) => phase <= latest
+    :decides(:wins(candidate)) => self == :awaiting_first(candidate, latest)
+      and heard.has(Send { direction: :clockwise, message: :first(candidate, latest) })
+    :decides(_) => self is :relay(_)
   }
 }
 

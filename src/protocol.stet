@@ -1,7 +1,7 @@
 // What the nodes say to each other in an election, and what they conclude from it.
 import ./lineup
 import ./ring { Direction, Number }
-import ./seat { Seat, highest, probe_range }
+import ./seat { Seat, highest, is_unbeaten, probe_range }
 
 // Phases are counted from 1.
 pub type Phase = Int where it >= 1
@@ -46,7 +46,15 @@ pub spec fn Message.is_justified(self, seat: Seat, direction: Direction) -> Bool
     :probe(candidate, phase, hops_left) => seat.is_reached_by(candidate, direction)
       and hops_left >= 1
       and seat.hops_from(candidate, direction) + hops_left - 1 == probe_range(phase)
-    :reply(_, _) => true
+    // A reply retraces its probe, from the end of its range.
+    :reply(candidate, phase) => is_unbeaten(
+      seat.ring,
+      candidate,
+      direction.opposite,
+      probe_range(phase),
+    )
+      and (candidate == seat.number()
+        or seat.hops_from(candidate, direction.opposite) < probe_range(phase))
     :first(candidate, phase) => direction == :clockwise and lineup.first(seat, phase) == candidate
     :second(candidate, phase) => direction == :clockwise and lineup.second(seat, phase) == candidate
     :announcement(leader) => leader == highest(seat.ring)
@@ -82,5 +90,20 @@ pub spec fn Decision.is_justified(self, seat: Seat) -> Bool {
 pub spec fn Reaction.is_justified(self, seat: Seat) -> Bool {
   (if @decision is some(decision) { decision.is_justified(seat) }) and every send in @sends {
     send.message.is_justified(seat.next(send.direction), send.direction)
+  }
+}
+
+// Something that a node should do once at most. Each algorithm says which of these a node *may have
+// done*, given its state and the messages that it has heard. A message that's new only leads to
+// deeds that it can't have done yet.
+pub spec type Deed = sends(Send) | decides(Decision)
+
+// Announcements are left out, since hearing one again does nothing.
+pub spec fn Send.is_counted(self) -> Bool { @message is not :announcement(_) }
+
+pub spec fn Reaction.times(self, deed: Deed) -> Int {
+  match deed {
+    :sends(send) => if send.is_counted() { @sends.count_of(send) } else { 0 }
+    :decides(decision) => Int(@decision == decision)
   }
 }

@@ -2,8 +2,9 @@
 // winner. It expects each neighbor's messages to arrive once and in order.
 import ./chang_roberts
 import ./hirschberg_sinclair
+import ./history { History }
 import ./peterson
-import ./protocol { Message, Reaction, Send }
+import ./protocol { Deed, Message, Reaction, Send }
 import ./ring { Direction, Number }
 import ./seat { Seat, highest }
 
@@ -18,11 +19,17 @@ type Progress =
   | hirschberg_sinclair(hirschberg_sinclair.Candidacy)
   | peterson(peterson.Role)
 
-pub type Voter { number: Number, progress: Progress, pub readonly leader: Number? = none }
+pub type Voter {
+  number: Number,
+  progress: Progress,
+  pub readonly leader: Number? = none,
+  pub readonly heard: History<Send> = History(),
+}
 
 pub spec fn Voter.is_justified(self, seat: Seat) -> Bool {
   @number == seat.number()
     and (if @leader is some(leader) { leader == highest(seat.ring) })
+    and (every send in @heard.list() { send.message.is_justified(seat, send.direction) })
     and match @progress {
       :chang_roberts => seat.algorithm == :chang_roberts
       :hirschberg_sinclair(_) => seat.algorithm == :hirschberg_sinclair
@@ -30,10 +37,34 @@ pub spec fn Voter.is_justified(self, seat: Seat) -> Bool {
     }
 }
 
+// Whether the voter may have done the deed already. See Deed in protocol.stet.
+pub spec fn Voter.may_have_done(self, seat: Seat, deed: Deed) -> Bool {
+  if deed is :decides(:learns(_)) { return @leader is not none }
+  match @progress {
+    :chang_roberts => chang_roberts.may_have_done(@number, @heard.list(), deed)
+    :hirschberg_sinclair(candidacy) => candidacy.may_have_done(seat, @heard.list(), deed)
+    :peterson(role) => role.may_have_done(@heard.list(), deed)
+  }
+}
+
+// Whether the message is as good as new to the voter, which is what its links have to see to.
+pub spec fn Voter.is_ready_for(self, send: Send) -> Bool {
+  not send.is_counted() or not @heard.list().has(send)
+}
+
 pub fn Voter.start(algorithm: Algorithm, number: Number) -> (Voter, Reaction) {
   claim every seat: Seat {
     if seat.is_for(algorithm, number) {
       result.0.is_justified(seat) and result.1.is_justified(seat)
+    }
+  }
+
+  claim result.0.heard.list().is_empty() and result.1.decision == :runs(number, 1)
+  claim every seat: Seat {
+    every deed: Deed {
+      if seat.is_for(algorithm, number) {
+        result.1.times(deed) <= Int(result.0.may_have_done(seat, deed))
+      }
     }
   }
 
@@ -57,6 +88,20 @@ pub fn Voter.receive(edit self, direction: Direction, message: Message) -> React
     }
   }
 
+  // If it hears each message once, it does nothing twice.
+  claim @heard.list() == (old @heard).list() + [Send { direction, message }]
+  claim every seat: Seat {
+    every deed: Deed {
+      if (old self).is_justified(seat)
+          and message.is_justified(seat, direction)
+          and (old self).is_ready_for(Send { direction, message }) {
+        Int((old self).may_have_done(seat, deed)) + result.times(deed)
+          <= Int(@may_have_done(seat, deed))
+      }
+    }
+  }
+
+  @heard.add(Send { direction, message })
   if message is :announcement(leader) { return @hear_announcement(leader) }
   var reaction = match edit @progress {
     :chang_roberts => chang_roberts.receive(@number, message)
