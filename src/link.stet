@@ -10,7 +10,7 @@ pub type Serial = Size
 pub type Outbox {
   pub readonly posted: Size = 0,
   pub readonly unacknowledged: Map<Serial, Message> = Map(),
-  history: History<Message> = History(),  // every message so far, by its serial
+  pub readonly history: History<Message> = History(),  // every message so far, by its serial
 }
   claim @history.list().size == @posted
   claim every serial, message in @unacknowledged {
@@ -52,6 +52,12 @@ pub fn Outbox.acknowledge(edit self, serial: Serial) {
 pub type Inbox {
   pub readonly delivered: Size = 0,
   pub readonly early: Map<Serial, Message> = Map(),
+  pub readonly history: History<Message> = History(),  // every message that's been delivered
+}
+  claim @history.list().size == @delivered
+
+pub spec fn Inbox.has_received(self, serial: Serial, message: Message) -> Bool {
+  (serial < @delivered and @history.list()[serial] == message) or @early.get(serial) == message
 }
 
 pub fn Inbox.new() -> Inbox { Inbox {} }
@@ -68,6 +74,7 @@ pub fn Inbox.accept(edit self, serial: Serial, message: Message) -> List<Message
 
   // Each message is delivered in its serial's turn, and is held until then.
   claim @delivered == old @delivered + result.size
+  claim @history.list() == (old @history).list() + result
   claim every i, next in result {
     (old @delivered + i == serial and next == message)
       or (old @early).get(old @delivered + i) == next
@@ -77,15 +84,25 @@ pub fn Inbox.accept(edit self, serial: Serial, message: Message) -> List<Message
     (other == serial and held == message) or (old @early).get(other) == held
   }
 
+  claim every other: Serial {
+    every held: Message {
+      if @has_received(other, held) {
+        (other == serial and held == message) or (old self).has_received(other, held)
+      }
+    }
+  }
+
   if @has_seen(serial) { return [] }
   @early[serial] = message
   var ready = List<Message>()
   while @early.swap_remove(@delivered) is some(next) {
+    invariant @history.list() == (old @history).list() + ready
     invariant every other, held in @early {
       (other == serial and held == message) or (old @early).get(other) == held
     }
 
     ready.push(next)
+    @history.add(next)
     @delivered += 1
   }
 

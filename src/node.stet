@@ -1,7 +1,8 @@
 // All that a node does and has to remember: a voter, behind links that make up for the network.
 // It's a plain value, so saving it saves the voter's progress together with the links' records.
+import ./history { History }
 import ./link { Inbox, Outbox, Serial }
-import ./protocol { Decision, Message, Reaction }
+import ./protocol { Decision, Deed, Message, Reaction, Send }
 import ./ring { Direction, Number }
 import ./seat { Seat }
 import ./voter { Algorithm, Voter }
@@ -38,6 +39,7 @@ pub type Node {
   pub readonly voter: Voter,
   clockwise: Lane = Lane {},
   counterclockwise: Lane = Lane {},
+  decided: History<Decision> = History(),
 }
 
 pub fn Node.start(algorithm: Algorithm, number: Number) -> (Node, Output) {
@@ -50,6 +52,12 @@ pub fn Node.start(algorithm: Algorithm, number: Number) -> (Node, Output) {
     if seat.is_for(algorithm, number) {
       result.0.is_justified(seat) and result.1.is_justified(seat)
     }
+  }
+
+  claim every letter: Letter { not result.0.has_received(letter) }
+  claim result.0.decisions() == result.1.decisions == [:runs(number, 1)]
+  claim every seat: Seat {
+    if seat.is_for(algorithm, number) { result.0.does_nothing_twice(seat) }
   }
 
   (voter, reaction) = Voter.start(algorithm, number)
@@ -74,6 +82,20 @@ pub fn Node.receive(edit self, packet: Packet) -> Output {
   }
 
   claim if packet is :ack(_) { identical(@voter, old @voter) and result == Output {} }
+
+  // Over its whole life, it does nothing twice, unless one message comes under two serials.
+  claim @decisions() == (old self).decisions() + result.decisions
+  claim every other: Letter {
+    if @has_received(other) { packet == :letter(other) or (old self).has_received(other) }
+  }
+
+  claim every seat: Seat {
+    if (old self).is_justified(seat)
+        and packet.is_justified(seat)
+        and (old self).does_nothing_twice(seat) {
+      if packet is :ack(_) or @hears_nothing_twice(packet.direction()) { @does_nothing_twice(seat) }
+    }
+  }
 
   // The node has seen just the letters that it has received, and it never forgets one.
   claim every other: Letter {
@@ -103,10 +125,39 @@ fn Node.receive_letter(edit self, letter: Letter) -> Output {
     if (old self).awaits_ack(sent) { @awaits_ack(sent) }
   }
 
+  claim @decisions() == (old self).decisions() + result.decisions
+  claim every seat: Seat {
+    if (old self).is_justified(seat)
+        and letter.is_justified(seat)
+        and (old self).does_nothing_twice(seat) {
+      if @hears_nothing_twice(letter.direction) { @does_nothing_twice(seat) }
+    }
+  }
+
   // A repeat is acknowledged too, since it may mean that the first ack was lost.
   var output = Output { is_repeat: @has_seen(letter), ack: letter.ack() }
   ready = @lane(letter.direction).inbox.accept(letter.serial, letter.message)
-  for message in ready {
+  for index, message in ready {
+    invariant @decisions() == (old self).decisions() + output.decisions
+    invariant every send: Send {
+      waiting = if send.direction == letter.direction {
+        ready[index..].count_of(send.message)
+      } else {
+        0
+      }
+
+      @times_delivered(send) - @times_heard(send) - waiting
+        == (old self).times_delivered(send) - (old self).times_heard(send)
+    }
+
+    invariant every seat: Seat {
+      if (old self).is_justified(seat)
+          and letter.is_justified(seat)
+          and (old self).does_nothing_twice(seat) {
+        if @hears_nothing_twice(letter.direction) { @keeps_to_its_voter(seat) }
+      }
+    }
+
     invariant @remembers_all(output)
     invariant @has_posted_just(output.letters, old self)
     invariant every sent: Letter {
@@ -119,6 +170,12 @@ fn Node.receive_letter(edit self, letter: Letter) -> Output {
           and output.is_justified(seat)
           and every next in ready { next.is_justified(seat, letter.direction) }
       }
+    }
+
+    spec send = Send { direction: letter.direction, message }
+    prove ready[index..].count_of(message) >= 1
+    prove if @times_heard(send) == 0 { @voter.is_ready_for(send) } by {
+      count_of_positive(@voter.heard.list(), send)
     }
 
     reaction = @voter.receive(letter.direction, message)
@@ -147,8 +204,23 @@ fn Node.carry_out(edit self, reaction: Reaction, edit output: Output) {
     }
   }
 
-  if reaction.decision is some(decision) { output.decisions.push(decision) }
-  for send in reaction.sends {
+  claim @decisions() == (old self).decisions() + output.decisions[(old output).decisions.size..]
+  claim (old output).decisions.is_prefix_of(output.decisions)
+  claim every deed: Deed {
+    @times_done(deed) == (old self).times_done(deed) + reaction.times(deed)
+  }
+
+  if reaction.decision is some(decision) {
+    output.decisions.push(decision)
+    @decided.add(decision)
+  }
+
+  for index, send in reaction.sends {
+    invariant every other: Send {
+      @times_posted(other)
+        == (old self).times_posted(other) + reaction.sends[..index].count_of(other)
+    }
+
     invariant every letter: Letter {
       Int(@has_posted(letter)) - output.letters.count_of(letter)
         == Int((old self).has_posted(letter)) - (old output).letters.count_of(letter)
@@ -194,6 +266,44 @@ pub spec fn Node.has_posted(self, letter: Letter) -> Bool {
 pub spec fn Node.has_posted_just(self, letters: [Letter], earlier: Node) -> Bool {
   every letter: Letter {
     Int(@has_posted(letter)) == Int(earlier.has_posted(letter)) + letters.count_of(letter)
+  }
+}
+
+pub spec fn Node.has_received(self, letter: Letter) -> Bool {
+  @lane(letter.direction).inbox.has_received(letter.serial, letter.message)
+}
+
+// All that the node has ever decided, in order.
+pub spec fn Node.decisions(self) -> [Decision] { @decided.list() }
+
+spec fn Node.times_posted(self, send: Send) -> Int {
+  @lane(send.direction).outbox.history.list().count_of(send.message)
+}
+
+spec fn Node.times_delivered(self, send: Send) -> Int {
+  @lane(send.direction).inbox.history.list().count_of(send.message)
+}
+
+spec fn Node.times_heard(self, send: Send) -> Int { @voter.heard.list().count_of(send) }
+
+spec fn Node.times_done(self, deed: Deed) -> Int {
+  match deed {
+    :sends(send) => if send.is_counted() { @times_posted(send) } else { 0 }
+    :decides(decision) => @decisions().count_of(decision)
+  }
+}
+
+spec fn Node.keeps_to_its_voter(self, seat: Seat) -> Bool {
+  every deed: Deed { @times_done(deed) <= Int(@voter.may_have_done(seat, deed)) }
+}
+
+pub spec fn Node.does_nothing_twice(self, seat: Seat) -> Bool {
+  @keeps_to_its_voter(seat) and every send: Send { @times_heard(send) == @times_delivered(send) }
+}
+
+pub spec fn Node.hears_nothing_twice(self, direction: Direction) -> Bool {
+  every send: Send {
+    if send.direction == direction and send.is_counted() { @times_delivered(send) <= 1 }
   }
 }
 
