@@ -5,7 +5,9 @@ import ./node { Letter, Node, Output, Packet }
 import ./protocol { Decision }
 import ./ring { Number, Ring }
 import ./seat { Seat, highest }
-import ./trace { Action, Event, adds_sends, times_sent }
+import ./trace {
+  Action, Event, adds_decisions, adds_sends, times_decided, times_decided_at, times_sent,
+}
 import ./voter { Algorithm }
 
 // A completed election. That it does complete isn't proved: `elect` panics if one stalls.
@@ -24,7 +26,13 @@ pub type Election {
   claim every event in @events { event.is_fair(@ring) }
   claim every event in @events { event.is_justified(@algorithm, @ring) }
   // Each message that a node saved has exactly one `message` line, and no other letter has any.
+  // The same goes for decisions.
   claim shows_what_is_saved(@events, @machines)
+  // No candidate starts a phase twice, and no probe is stopped or candidate rejected twice.
+  claim every decision: Decision {
+    if decision.has_one_seat() { times_decided(@events, decision) <= 1 }
+  }
+  claim every number in @ring.numbers { times_decided(@events, :runs(number, 1)) == 1 }
 
 pub fn Election.leader(self) -> Number { @leaders[0] }
 
@@ -35,11 +43,29 @@ spec fn has_posted(machines: [Machine], position: Size, letter: Letter) -> Bool 
   position < machines.size and machines[position].saved is some(node) and node.has_posted(letter)
 }
 
+// Whether the neighbor that the letter comes from has posted it.
+spec fn is_posted_to(ring: Ring, machines: [Machine], position: Size, letter: Letter) -> Bool {
+  position < ring.size()
+    and has_posted(machines, ring.neighbor(position, letter.direction.opposite), letter)
+}
+
+spec fn decisions_at(machines: [Machine], position: Size) -> [Decision] {
+  if position < machines.size and machines[position].saved is some(node) {
+    node.decisions()
+  } else {
+    []
+  }
+}
+
 spec fn shows_what_is_saved(events: [Event], machines: [Machine]) -> Bool {
   every position: Size {
-    every letter: Letter {
+    (every letter: Letter {
       times_sent(events, position, letter) == Int(has_posted(machines, position, letter))
-    }
+    })
+      and every decision: Decision {
+        times_decided_at(events, position, decision)
+          == decisions_at(machines, position).count_of(decision)
+      }
   }
 }
 
@@ -68,12 +94,31 @@ type Cluster {
   }
   claim every due in @agenda.items() { due.is_justified(@algorithm, @ring) }
   claim every event in @events { event.is_justified(@algorithm, @ring) }
+  // A node only gets letters that its neighbor has posted, so no node does anything twice.
+  claim every due in @agenda.items() { due.is_posted(@ring, @machines) }
+  claim every position, machine in @machines {
+    if machine.saved is some(node) {
+      has_clean_record(node, Seat { algorithm: @algorithm, ring: @ring, position }, @machines)
+    }
+  }
   claim every method { @ring == old @ring and @algorithm == old @algorithm }
 
 spec fn Due.is_justified(self, algorithm: Algorithm, ring: Ring) -> Bool {
   @position < ring.size()
     and if @cause is :arrival(packet) {
       packet.is_justified(Seat { algorithm, ring, position: @position })
+    }
+}
+
+spec fn Due.is_posted(self, ring: Ring, machines: [Machine]) -> Bool {
+  if @cause is :arrival(:letter(letter)) { is_posted_to(ring, machines, @position, letter) }
+}
+
+spec fn has_clean_record(node: Node, seat: Seat, machines: [Machine]) -> Bool {
+  node.does_nothing_twice(seat)
+    and node.decisions().count_of(:runs(seat.number(), 1)) >= 1
+    and every letter: Letter {
+      if node.has_received(letter) { is_posted_to(seat.ring, machines, seat.position, letter) }
     }
 }
 
@@ -97,6 +142,7 @@ pub fn elect(algorithm: Algorithm, ring: Ring, faults: Faults, seed: Int) -> Ele
   var leaders = List<Number>()
   for position, machine in cluster.machines {
     invariant leaders.size == position and every leader in leaders { leader == highest(ring) }
+    invariant every earlier in cluster.machines[..position] { earlier.saved is not none }
 
     prove machine.saved is none or machine.node().is_justified(cluster.seat(position))
     leaders.push(machine.node().voter.leader else panic("the election has stalled"))
@@ -104,6 +150,18 @@ pub fn elect(algorithm: Algorithm, ring: Ring, faults: Faults, seed: Int) -> Ele
 
   prove every event in cluster.events { event.is_fair(ring) } by {
     trace.justified_is_fair(event, algorithm, ring)
+  }
+
+  prove every decision: Decision {
+    if decision.has_one_seat() { times_decided(cluster.events, decision) <= 1 }
+  } by {
+    decided_once(cluster, decision)
+  }
+
+  prove every position, number in ring.numbers {
+    times_decided(cluster.events, :runs(number, 1)) >= 1
+  } by {
+    has_started(cluster, position)
   }
 
   spec saved = cluster.machines
@@ -153,6 +211,7 @@ fn Cluster.power_up(edit self, position: Size) {
 
 fn Cluster.deliver(edit self, position: Size, packet: Packet) {
   proved require Due { position, cause: :arrival(packet) }.is_justified(@algorithm, @ring)
+  proved require Due { position, cause: :arrival(packet) }.is_posted(@ring, @machines)
   proved require @is_between_steps()
   claim @is_between_steps()
 
@@ -168,6 +227,13 @@ fn Cluster.deliver(edit self, position: Size, packet: Packet) {
   if not @machines[position].is_up { return @record(position, :misses(packet)) }
   var node = copy @machines[position].node()
   output = node.receive(packet)
+  prove if packet is :letter(letter) { node.hears_nothing_twice(letter.direction) } by {
+    spec from = @ring.neighbor(position, packet.direction().opposite)
+    if @saved_at(from) is some(sender) {
+      node.hears_no_more_than(sender, @seat(from), packet.direction())
+    }
+  }
+
   crash = @dice.crash()
   if crash == :before_saving {
     @record(position, :misses(packet))
@@ -198,7 +264,9 @@ fn Cluster.finish_step(edit self, position: Size, take node: Node, output: Outpu
     }
   }
 
-  // The output has just the letters that are new in this save.
+  // The output has just the letters and decisions that are new in this save.
+  proved require has_clean_record(node, @seat(position), @machines)
+  proved require node.decisions() == decisions_at(@machines, position) + output.decisions
   proved require @is_between_steps()
   proved require every letter: Letter {
     Int(node.has_posted(letter))
@@ -237,15 +305,21 @@ fn Cluster.record_decisions(edit self, position: Size, decisions: [Decision]) {
   proved require position < @ring.size()
     and every decision in decisions { decision.is_justified(@seat(position)) }
   claim adds_sends(old @events, @events, position, [])
+  claim adds_decisions(old @events, @events, position, decisions)
   claim @decision_count() == (old self).decision_count() + decisions.size
 
-  for decision in decisions { @record(position, :decides(decision)) }
+  for index, decision in decisions {
+    invariant adds_decisions(old @events, @events, position, decisions[..index])
+
+    @record(position, :decides(decision))
+  }
 }
 
 // A message counts once it's saved, even if a crash keeps it from leaving.
 fn Cluster.hold_back(edit self, position: Size, letters: [Letter]) {
   claim @decision_count() == (old self).decision_count()
   claim adds_sends(old @events, @events, position, letters)
+  claim adds_decisions(old @events, @events, position, [])
 
   for index, letter in letters {
     invariant adds_sends(old @events, @events, position, letters[..index])
@@ -258,6 +332,7 @@ fn Cluster.release(edit self, position: Size, output: Output) {
   proved require @saved_at(position) is some(node) and node.remembers_all(output)
   claim @decision_count() == (old self).decision_count()
   claim adds_sends(old @events, @events, position, output.letters)
+  claim adds_decisions(old @events, @events, position, [])
 
   if output.ack is some(ack) {
     fate = @transmit(position, :ack(ack))
@@ -276,6 +351,7 @@ fn Cluster.retry_all(edit self, position: Size, letters: [Letter]) {
   proved require @saved_at(position) is some(node)
     and every letter in letters { node.awaits_ack(letter) }
   claim adds_sends(old @events, @events, position, [])
+  claim adds_decisions(old @events, @events, position, [])
   claim @events.size == old @events.size + letters.size
   claim every index, letter in letters {
     @events[old @events.size + index].is_retry(position, letter)
@@ -316,4 +392,33 @@ fn Cluster.record(edit self, position: Size, action: Action) {
   }
 
   @events.push(Event { tick: @agenda.now, position, action })
+}
+
+// Only one node can make the decision, and that one does nothing twice.
+proof fn decided_once(cluster: Cluster, decision: Decision) {
+  require cluster.is_between_steps() and decision.has_one_seat()
+  claim times_decided(cluster.events, decision) <= 1
+
+  if cluster.events.first_where(event => event.action == :decides(decision)) is some(first) {
+    prove every event in cluster.events {
+      if event.action == :decides(decision) { event.position == first.position }
+    } by {
+      decision.is_made_at_one_seat(cluster.seat(first.position), event.position)
+    }
+
+    prove times_decided(cluster.events, decision)
+      == times_decided_at(cluster.events, first.position, decision)
+    if cluster.saved_at(first.position) is some(node) {
+      node.decides_once(cluster.seat(first.position), decision)
+    }
+  }
+}
+
+proof fn has_started(cluster: Cluster, position: Size) {
+  require cluster.is_between_steps() and cluster.saved_at(position) is not none
+
+  spec start = Decision.runs(cluster.ring.numbers[position], 1)
+  claim times_decided(cluster.events, start) >= 1
+
+  prove times_decided_at(cluster.events, position, start) >= 1
 }

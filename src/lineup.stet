@@ -159,3 +159,17 @@ pub proof fn the_last_is_the_highest(seat: Seat, phase: Int) {
 
   lineup_is_fair(seat.ring, phase)
 }
+
+// One seat carries a candidate in a phase, and one active seat is the first to hear it.
+pub proof fn has_one_carrier(seat: Seat, position: Size, phase: Int) {
+  require position < seat.ring.size()
+
+  spec other = Seat { ..seat, position }
+  claim if carried(seat, phase) is not none and carried(other, phase) is not none {
+    if carried(seat, phase) == carried(other, phase) or first(seat, phase) == first(other, phase) {
+      position == seat.position
+    }
+  }
+
+  lineup_is_fair(seat.ring, phase)
+}

@@ -354,3 +354,29 @@ fn Node.lane(self, direction: Direction) -> edit Lane {
     :counterclockwise => @counterclockwise
   }
 }
+
+pub proof fn Node.decides_once(self, seat: Seat, decision: Decision) {
+  require @does_nothing_twice(seat)
+  claim @decisions().count_of(decision) <= 1
+
+  prove @times_done(:decides(decision)) <= 1
+}
+
+// What an inbox has delivered is the start of what the neighbor's outbox has posted.
+pub proof fn Node.hears_no_more_than(self, sender: Node, seat: Seat, direction: Direction) {
+  require sender.does_nothing_twice(seat)
+  require every letter: Letter {
+    if letter.direction == direction and @has_received(letter) { sender.has_posted(letter) }
+  }
+
+  claim @hears_nothing_twice(direction)
+
+  spec delivered = @lane(direction).inbox.history.list()
+  spec posted = sender.lane(direction).outbox.history.list()
+  prove every serial, message in delivered {
+    sender.has_posted(Letter { direction, serial, message })
+  }
+
+  prove delivered.is_prefix_of(posted)
+  prove every send: Send { sender.times_done(:sends(send)) <= 1 }
+}

@@ -87,6 +87,21 @@ pub spec fn Decision.is_justified(self, seat: Seat) -> Bool {
   }
 }
 
+// Whether the decision starts a candidate's phase or ends its run, which is one node's job.
+pub spec fn Decision.has_one_seat(self) -> Bool {
+  self is :runs(_, _) | :stops(_, _, _) | :rejects(_, _, _, _)
+}
+
+pub proof fn Decision.is_made_at_one_seat(self, seat: Seat, position: Size) {
+  require @has_one_seat() and @is_justified(seat)
+  require position < seat.ring.size() and @is_justified(Seat { ..seat, position })
+  claim position == seat.position
+
+  if self is :runs(_, phase) | :rejects(_, phase, _, _) {
+    lineup.has_one_carrier(seat, position, phase)
+  }
+}
+
 pub spec fn Reaction.is_justified(self, seat: Seat) -> Bool {
   (if @decision is some(decision) { decision.is_justified(seat) }) and every send in @sends {
     send.message.is_justified(seat.next(send.direction), send.direction)

@@ -99,6 +99,30 @@ pub spec fn times_sent(events: [Event], position: Size, letter: Letter) -> Int {
   })
 }
 
+// How many lines of the trace have the decision, at any node.
+pub spec fn times_decided(events: [Event], decision: Decision) -> Int {
+  events.count(event => event.action == :decides(decision))
+}
+
+pub spec fn times_decided_at(events: [Event], position: Size, decision: Decision) -> Int {
+  events.count(event => event.position == position and event.action == :decides(decision))
+}
+
+// Whether the `decision` lines that `later` has beyond `earlier` are one for each of these.
+pub spec fn adds_decisions(
+  earlier: [Event],
+  later: [Event],
+  position: Size,
+  decisions: [Decision],
+) -> Bool {
+  every at: Size {
+    every decision: Decision {
+      added = if at == position { decisions.count_of(decision) } else { 0 }
+      times_decided_at(later, at, decision) == times_decided_at(earlier, at, decision) + added
+    }
+  }
+}
+
 // Whether the `message` lines that `later` has beyond `earlier` are one for each of these letters.
 pub spec fn adds_sends(
   earlier: [Event],
