@@ -33,6 +33,10 @@ pub type Election {
     if decision.has_one_seat() { times_decided(@events, decision) <= 1 }
   }
   claim every number in @ring.numbers { times_decided(@events, :runs(number, 1)) == 1 }
+  // A candidate is eliminated in one phase at most, and that's its last.
+  claim every event in @events {
+    every other in @events { event.is_upheld_by(other) }
+  }
 
 pub fn Election.leader(self) -> Number { @leaders[0] }
 
@@ -163,6 +167,8 @@ pub fn elect(algorithm: Algorithm, ring: Ring, faults: Faults, seed: Int) -> Ele
   } by {
     has_started(cluster, position)
   }
+
+  proof trace.losses_are_upheld(cluster.events, algorithm, ring)
 
   spec saved = cluster.machines
   Election { algorithm, ring, leaders, events: take cluster.events, machines: proof_only(saved) }

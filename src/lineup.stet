@@ -173,3 +173,19 @@ pub proof fn has_one_carrier(seat: Seat, position: Size, phase: Int) {
 
   lineup_is_fair(seat.ring, phase)
 }
+
+// A candidate that one seat drops is in no later lineup.
+pub proof fn stays_out(seat: Seat, loser: Number, last_phase: Int, phase: Int) {
+  require 1 <= last_phase < phase and first(seat, last_phase) == loser
+  require carried(seat, last_phase) is some(own)
+    and second(seat, last_phase) is some(beyond)
+    and loser < max(beyond, own)
+  decreases phase
+  claim not lineup(seat.ring, phase).has(loser)
+
+  if phase > last_phase + 1 {
+    stays_out(seat, loser, last_phase, phase - 1)
+  } else if lineup(seat.ring, phase).find(loser) is some(position) {
+    has_one_carrier(seat, position, last_phase)
+  }
+}

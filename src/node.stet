@@ -49,16 +49,11 @@ pub fn Node.start(algorithm: Algorithm, number: Number) -> (Node, Output) {
   }
 
   claim every seat: Seat {
-    if seat.is_for(algorithm, number) {
-      result.0.is_justified(seat) and result.1.is_justified(seat)
-    }
+    if seat.is_for(algorithm, number) { result.0.is_sound(seat) and result.1.is_justified(seat) }
   }
 
   claim every letter: Letter { not result.0.has_received(letter) }
   claim result.0.decisions() == result.1.decisions == [:runs(number, 1)]
-  claim every seat: Seat {
-    if seat.is_for(algorithm, number) { result.0.does_nothing_twice(seat) }
-  }
 
   (voter, reaction) = Voter.start(algorithm, number)
   var node = Node { voter }, output = Output {}
@@ -69,9 +64,13 @@ pub fn Node.start(algorithm: Algorithm, number: Number) -> (Node, Output) {
 pub fn Node.receive(edit self, packet: Packet) -> Output {
   claim @remembers_all(result)
   claim @has_posted_just(result.letters, old self)
+
+  // It stays sound, unless one message has come under two serials.
   claim every seat: Seat {
-    if (old self).is_justified(seat) and packet.is_justified(seat) {
-      @is_justified(seat) and result.is_justified(seat)
+    if (old self).is_sound(seat)
+        and packet.is_justified(seat)
+        and (packet is :ack(_) or @hears_nothing_twice(packet.direction())) {
+      @is_sound(seat) and result.is_justified(seat)
     }
   }
 
@@ -83,18 +82,10 @@ pub fn Node.receive(edit self, packet: Packet) -> Output {
 
   claim if packet is :ack(_) { identical(@voter, old @voter) and result == Output {} }
 
-  // Over its whole life, it does nothing twice, unless one message comes under two serials.
+  // Its histories grow by just this step.
   claim @decisions() == (old self).decisions() + result.decisions
   claim every other: Letter {
     if @has_received(other) { packet == :letter(other) or (old self).has_received(other) }
-  }
-
-  claim every seat: Seat {
-    if (old self).is_justified(seat)
-        and packet.is_justified(seat)
-        and (old self).does_nothing_twice(seat) {
-      if packet is :ack(_) or @hears_nothing_twice(packet.direction()) { @does_nothing_twice(seat) }
-    }
   }
 
   // The node has seen just the letters that it has received, and it never forgets one.
@@ -127,10 +118,10 @@ fn Node.receive_letter(edit self, letter: Letter) -> Output {
 
   claim @decisions() == (old self).decisions() + result.decisions
   claim every seat: Seat {
-    if (old self).is_justified(seat)
+    if (old self).is_sound(seat)
         and letter.is_justified(seat)
-        and (old self).does_nothing_twice(seat) {
-      if @hears_nothing_twice(letter.direction) { @does_nothing_twice(seat) }
+        and @hears_nothing_twice(letter.direction) {
+      @is_sound(seat) and result.is_justified(seat)
     }
   }
 
@@ -150,14 +141,6 @@ fn Node.receive_letter(edit self, letter: Letter) -> Output {
         == (old self).times_delivered(send) - (old self).times_heard(send)
     }
 
-    invariant every seat: Seat {
-      if (old self).is_justified(seat)
-          and letter.is_justified(seat)
-          and (old self).does_nothing_twice(seat) {
-        if @hears_nothing_twice(letter.direction) { @keeps_to_its_voter(seat) }
-      }
-    }
-
     invariant @remembers_all(output)
     invariant @has_posted_just(output.letters, old self)
     invariant every sent: Letter {
@@ -165,8 +148,11 @@ fn Node.receive_letter(edit self, letter: Letter) -> Output {
     }
 
     invariant every seat: Seat {
-      if (old self).is_justified(seat) and letter.is_justified(seat) {
+      if (old self).is_sound(seat)
+          and letter.is_justified(seat)
+          and @hears_nothing_twice(letter.direction) {
         @is_justified(seat)
+          and @keeps_to_its_voter(seat)
           and output.is_justified(seat)
           and every next in ready { next.is_justified(seat, letter.direction) }
       }
@@ -299,6 +285,10 @@ spec fn Node.keeps_to_its_voter(self, seat: Seat) -> Bool {
 
 pub spec fn Node.does_nothing_twice(self, seat: Seat) -> Bool {
   @keeps_to_its_voter(seat) and every send: Send { @times_heard(send) == @times_delivered(send) }
+}
+
+pub spec fn Node.is_sound(self, seat: Seat) -> Bool {
+  @is_justified(seat) and @does_nothing_twice(seat)
 }
 
 pub spec fn Node.hears_nothing_twice(self, direction: Direction) -> Bool {

@@ -1,7 +1,7 @@
 // What the nodes say to each other in an election, and what they conclude from it.
 import ./lineup
 import ./ring { Direction, Number }
-import ./seat { Seat, highest, is_unbeaten, probe_range }
+import ./seat { Seat, highest, is_standing, is_unbeaten, probe_range }
 
 // Phases are counted from 1.
 pub type Phase = Int where it >= 1
@@ -44,15 +44,12 @@ pub spec fn Message.is_justified(self, seat: Seat, direction: Direction) -> Bool
   match self {
     :nomination(candidate) => direction == :clockwise and seat.is_reached_by(candidate, direction)
     :probe(candidate, phase, hops_left) => seat.is_reached_by(candidate, direction)
+      and is_standing(seat.ring, candidate, phase)
       and hops_left >= 1
       and seat.hops_from(candidate, direction) + hops_left - 1 == probe_range(phase)
     // A reply retraces its probe, from the end of its range.
-    :reply(candidate, phase) => is_unbeaten(
-      seat.ring,
-      candidate,
-      direction.opposite,
-      probe_range(phase),
-    )
+    :reply(candidate, phase) => is_standing(seat.ring, candidate, phase)
+      and is_unbeaten(seat.ring, candidate, direction.opposite, probe_range(phase))
       and (candidate == seat.number()
         or seat.hops_from(candidate, direction.opposite) < probe_range(phase))
     :first(candidate, phase) => direction == :clockwise and lineup.first(seat, phase) == candidate
@@ -66,7 +63,8 @@ pub spec fn Decision.is_justified(self, seat: Seat) -> Bool {
   match self {
     :runs(candidate, phase) => match seat.algorithm {
       :chang_roberts => candidate == seat.number() and phase == 1
-      :hirschberg_sinclair => candidate == seat.number()
+      :hirschberg_sinclair =>
+        candidate == seat.number() and is_standing(seat.ring, candidate, phase)
       :peterson => lineup.carried(seat, phase) == candidate
     }
     // The node is the first higher one that the candidate meets.
@@ -74,7 +72,8 @@ pub spec fn Decision.is_justified(self, seat: Seat) -> Bool {
       and seat.is_reached_by(candidate, direction)
       and match seat.algorithm {
         :chang_roberts => phase == 1 and direction == :clockwise
-        :hirschberg_sinclair => seat.hops_from(candidate, direction) <= probe_range(phase)
+        :hirschberg_sinclair => is_standing(seat.ring, candidate, phase)
+          and seat.hops_from(candidate, direction) <= probe_range(phase)
         :peterson => false
       }
     // The rivals are the candidates on either side of it in that phase, and one of them is higher.
@@ -90,6 +89,45 @@ pub spec fn Decision.is_justified(self, seat: Seat) -> Bool {
 // Whether the decision starts a candidate's phase or ends its run, which is one node's job.
 pub spec fn Decision.has_one_seat(self) -> Bool {
   self is :runs(_, _) | :stops(_, _, _) | :rejects(_, _, _, _)
+}
+
+// The candidate that the decision eliminates, and in which phase.
+pub spec fn Decision.loss(self) -> (Number, Phase)? {
+  match self {
+    :stops(candidate, phase, _) | :rejects(candidate, phase, _, _) => (candidate, phase)
+    else => none
+  }
+}
+
+// Whether the other decision leaves this one's loser out for good. The loser starts no later phase
+// and never wins. Nothing else eliminates it, except that both of a phase's probes may be stopped.
+pub spec fn Decision.is_upheld_by(self, other: Decision) -> Bool {
+  (loser, last_phase) = @loss() else return true
+  match other {
+    :runs(candidate, phase) => if candidate == loser { phase <= last_phase }
+    :stops(candidate, phase, _) => if candidate == loser {
+      self is :stops(_, _, _) and phase == last_phase
+    }
+    :rejects(candidate, _, _, _) => if candidate == loser { other == self }
+    :wins(leader) | :learns(leader) => leader != loser
+  }
+}
+
+pub proof fn Decision.is_upheld(self, seat: Seat, other: Decision, position: Size) {
+  require @is_justified(seat)
+  require position < seat.ring.size() and other.is_justified(Seat { ..seat, position })
+  claim @is_upheld_by(other)
+
+  if self is :rejects(loser, last_phase, _, _) {
+    lineup.all_are_on_the_ring(seat.ring, last_phase)
+    lineup.has_one_carrier(seat, position, last_phase)
+    if other is :runs(_, phase) | :rejects(_, phase, _, _) {
+      if phase > last_phase { lineup.stays_out(seat, loser, last_phase, phase) }
+      if phase < last_phase and other is :rejects(candidate, _, _, _) {
+        lineup.stays_out(Seat { ..seat, position }, candidate, phase, last_phase)
+      }
+    }
+  }
 }
 
 pub proof fn Decision.is_made_at_one_seat(self, seat: Seat, position: Size) {

@@ -80,6 +80,14 @@ pub spec fn probe_range(phase: Int) -> Int {
   1 << max(phase - 1, 0)
 }
 
+// Whether both of the candidate's probes go their whole range in every phase before this one.
+pub spec fn is_standing(ring: Ring, candidate: Number, phase: Int) -> Bool {
+  every earlier in 1..phase {
+    is_unbeaten(ring, candidate, :clockwise, probe_range(earlier))
+      and is_unbeaten(ring, candidate, :counterclockwise, probe_range(earlier))
+  }
+}
+
 // These two are why Chang-Roberts and Hirschberg-Sinclair work. A candidate only leaves its own
 // node or a lower one, so if it gets home, every other node is lower.
 pub proof fn travels_on(seat: Seat, candidate: Number, direction: Direction) {

@@ -52,6 +52,23 @@ pub proof fn justified_is_fair(event: Event, algorithm: Algorithm, ring: Ring) {
   }
 }
 
+pub spec fn Event.is_upheld_by(self, other: Event) -> Bool {
+  if @action is :decides(decision) and other.action is :decides(later) {
+    decision.is_upheld_by(later)
+  }
+}
+
+pub proof fn losses_are_upheld(events: [Event], algorithm: Algorithm, ring: Ring) {
+  require every event in events { event.is_justified(algorithm, ring) }
+  claim every event in events {
+    every other in events { event.is_upheld_by(other) }
+  } by {
+    if event.action is :decides(decision) and other.action is :decides(later) {
+      decision.is_upheld(Seat { algorithm, ring, position: event.position }, later, other.position)
+    }
+  }
+}
+
 pub data Totals {
   messages: Int,
   announcements: Int,  // These are among the messages.

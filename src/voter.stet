@@ -32,7 +32,7 @@ pub spec fn Voter.is_justified(self, seat: Seat) -> Bool {
     and (every send in @heard.list() { send.message.is_justified(seat, send.direction) })
     and match @progress {
       :chang_roberts => seat.algorithm == :chang_roberts
-      :hirschberg_sinclair(_) => seat.algorithm == :hirschberg_sinclair
+      :hirschberg_sinclair(candidacy) => candidacy.is_justified(seat, @heard.list())
       :peterson(role) => role.is_justified(seat)
     }
 }
@@ -83,7 +83,9 @@ pub fn Voter.start(algorithm: Algorithm, number: Number) -> (Voter, Reaction) {
 
 pub fn Voter.receive(edit self, direction: Direction, message: Message) -> Reaction {
   claim every seat: Seat {
-    if (old self).is_justified(seat) and message.is_justified(seat, direction) {
+    if (old self).is_justified(seat)
+        and message.is_justified(seat, direction)
+        and (old self).is_ready_for(Send { direction, message }) {
       @is_justified(seat) and result.is_justified(seat)
     }
   }
