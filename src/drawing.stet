@@ -26,6 +26,8 @@ pub fn Drawing.header(self) -> Text {
 }
 
 pub fn Drawing.row(self, campaign: Campaign) -> Text {
+  claim result.ends_with("  {campaign.messages.with_noun("message", "messages")}")
+
   last = @ring.size() - 1
   joining_link = @link(campaign, last)
   var row = "{campaign.candidate}".pad_start(@number_width)

@@ -20,6 +20,13 @@ pub fn idea(algorithm: Algorithm) -> Str {
 }
 
 pub fn phase_heading(algorithm: Algorithm, phase: Phase, campaigns: [Campaign]) -> Text {
+  spec total = campaigns.sum(campaign => campaign.messages)
+  claim result.starts_with(
+    "Phase {phase}: {campaigns.size.with_noun("candidate", "candidates")}, "
+      + decimal_with_commas(total)
+      + " message"
+  )
+
   candidates = campaigns.size.with_noun("candidate", "candidates")
   messages = campaigns.sum(campaign => campaign.messages).with_noun("message", "messages")
   var heading = "Phase {phase}: {candidates}, {messages}"

@@ -1,7 +1,8 @@
 // Sorts an election's trace into phases, and works out how each candidate fared in each.
+import ./cluster { Election }
 import ./protocol { Decision, Message, Phase }
 import ./ring { Direction, Number }
-import ./trace { Event }
+import ./trace { Event, messages_in, messages_of, times_decided }
 
 // A higher node, at this position, stopped the candidate as it traveled in this direction.
 pub data Stop { direction: Direction, position: Size }
@@ -35,11 +36,33 @@ pub fn Campaign.hops(self, direction: Direction) -> edit Int {
 
 // The candidates that have begun each phase so far. The first is phase 1.
 type Register { phases: List<Map<Number, Campaign>> = [] }
+  claim every phase in @phases {
+    every candidate, campaign in phase { campaign.candidate == candidate }
+  }
 
 // Returns each phase's campaigns, in the ring's order. The first is phase 1.
-pub fn campaigns_by_phase(events: [Event]) -> List<List<Campaign>> {
+pub fn campaigns_by_phase(election: Election) -> List<List<Campaign>> {
+  // Each row's total and each phase's equal their `message` lines, and no such line is left out.
+  claim every index, campaigns in result {
+    campaigns.sum(campaign => campaign.messages) == messages_in(election.events, index + 1)
+      and every campaign in campaigns {
+        campaign.messages == messages_of(election.events, campaign.candidate, index + 1)
+      }
+  }
+
+  claim every phase: Phase {
+    if phase > result.size { messages_in(election.events, phase) == 0 }
+  }
+
+  events = election.events
   var register = Register {}
-  for event in events {
+  for index, event in events {
+    invariant register.adds_up(events[..index])
+
+    prove if event.action is :decides(decision) {
+      times_decided(events[..index], decision) < times_decided(events, decision)
+    }
+
     if event.action is :sends(letter, _) { register.count(letter.direction, letter.message) }
     if event.action is :decides(decision) { register.note(event.position, decision) }
   }
@@ -47,7 +70,45 @@ pub fn campaigns_by_phase(events: [Event]) -> List<List<Campaign>> {
   register.phases.map(phase => phase.values().sorted_by(campaign => campaign.origin))
 }
 
+spec fn Register.find(self, candidate: Number, phase: Phase) -> Campaign? {
+  if phase <= @phases.size { @phases[phase - 1].get(candidate) } else { none }
+}
+
+spec fn Register.cost_of(self, candidate: Number, phase: Phase) -> Int {
+  @find(candidate, phase)?.messages else 0
+}
+
+spec fn Register.cost_in(self, phase: Phase) -> Int {
+  if phase <= @phases.size {
+    @phases[phase - 1].values().sum(campaign => campaign.messages)
+  } else {
+    0
+  }
+}
+
+spec fn Register.adds_up(self, events: [Event]) -> Bool {
+  every phase: Phase {
+    @cost_in(phase) == messages_in(events, phase) and every candidate: Number {
+      @cost_of(candidate, phase) == messages_of(events, candidate, phase)
+        and (@find(candidate, phase) is not none)
+          == (times_decided(events, :runs(candidate, phase)) > 0)
+    }
+  }
+}
+
 fn Register.count(edit self, direction: Direction, message: Message) {
+  claim every phase: Phase {
+    @cost_in(phase)
+        == (old self).cost_in(phase)
+          + Int(message.charged_to() is some((_, sent_in)) and sent_in == phase)
+      and every candidate: Number {
+        @cost_of(candidate, phase)
+            == (old self).cost_of(candidate, phase)
+              + Int(message.charged_to() == (candidate, phase))
+          and (@find(candidate, phase) is none) == ((old self).find(candidate, phase) is none)
+      }
+  }
+
   (candidate, phase) = match message {
     :nomination(candidate) => (candidate, 1)
     :probe(candidate, phase, _) | :reply(candidate, phase) => (candidate, phase)
@@ -61,6 +122,16 @@ fn Register.count(edit self, direction: Direction, message: Message) {
 }
 
 fn Register.note(edit self, position: Size, decision: Decision) {
+  // A second start would wipe out what the first had cost.
+  proved require if decision is :runs(candidate, phase) { @find(candidate, phase) is none }
+  claim every phase: Phase {
+    @cost_in(phase) == (old self).cost_in(phase) and every candidate: Number {
+      @cost_of(candidate, phase) == (old self).cost_of(candidate, phase)
+        and (@find(candidate, phase) is not none)
+          == (decision == :runs(candidate, phase) or (old self).find(candidate, phase) is not none)
+    }
+  }
+
   match decision {
     :runs(candidate, phase) => {
       if phase > @phases.size { @phases.push(Map()) }

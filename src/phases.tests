@@ -15,9 +15,9 @@ fn rivals(numbers: [Int], campaign: Campaign) -> List<Int> {
 
 fn expect_model(algorithm: Algorithm, numbers: [Int], seed: Int) {
   faults = Faults { loss: 20, repeat: 30, crash: 10 }
-  events = cluster.elect(algorithm, Ring(numbers), faults, seed).events
+  election = cluster.elect(algorithm, Ring(numbers), faults, seed)
   var attempts = List<model.Attempt>(), losers = List<Int>(), winners = List<Int>()
-  for index, campaigns in campaigns_by_phase(events) {
+  for index, campaigns in campaigns_by_phase(election) {
     for campaign in campaigns {
       blamed = rivals(numbers, campaign)
       expect blamed.all(rival => rival > campaign.candidate and numbers.has(rival))

@@ -39,6 +39,18 @@ pub fn Reaction.sending(direction: Direction, message: Message) -> Reaction {
   Reaction { sends: [Send { direction, message }] }
 }
 
+// The candidate and the phase that the message is charged to. An announcement has neither.
+pub spec fn Message.charged_to(self) -> (Number, Phase)? {
+  match self {
+    :nomination(candidate) => (candidate, 1)
+    :probe(candidate, phase, _)
+      | :reply(candidate, phase)
+      | :first(candidate, phase)
+      | :second(candidate, phase) => (candidate, phase)
+    :announcement(_) => none
+  }
+}
+
 // Whether the message may arrive at this seat. See seat.stet.
 pub spec fn Message.is_justified(self, seat: Seat, direction: Direction) -> Bool {
   match self {

@@ -7,7 +7,7 @@ import ./faults { Faults }
 import ./narration
 import ./phases
 import ./ring { Ring }
-import ./trace { Totals }
+import ./trace { Totals, messages_in }
 
 pub fn print_setup(ring: Ring, faults: Faults, seed: Int) {
   Console.print("Ring, clockwise: {ring.numbers.map(number => "{number}").join(" ")}")
@@ -19,10 +19,15 @@ pub fn print_setup(ring: Ring, faults: Faults, seed: Int) {
 pub fn print_legend() { Console.print("\n{drawing.legend}") }
 
 pub fn print_phases(election: Election) {
+  // Each phase's heading is given that phase's own campaigns to add up.
+  claim before explanation.phase_heading(_, phase, campaigns) {
+    campaigns.sum(campaign => campaign.messages) == messages_in(election.events, phase)
+  }
+
   print_heading(election.algorithm.title)
   Console.print(explanation.idea(election.algorithm))
   picture = Drawing(election.ring)
-  for index, campaigns in phases.campaigns_by_phase(election.events) {
+  for index, campaigns in phases.campaigns_by_phase(election) {
     Console.print("\n{explanation.phase_heading(election.algorithm, index + 1, campaigns)}")
     Console.print("  {picture.header()}")
     for campaign in campaigns { Console.print("  {picture.row(campaign)}") }

@@ -3,8 +3,8 @@ import ./agenda { Tick }
 import ./faults { Crash, Fate }
 import ./lineup
 import ./node { Ack, Letter, Packet }
-import ./protocol { Decision }
-import ./ring { Ring }
+import ./protocol { Decision, Phase }
+import ./ring { Number, Ring }
 import ./seat { Seat, highest }
 import ./voter { Algorithm }
 
@@ -85,6 +85,10 @@ pub fn Totals.of(events: [Event]) -> Totals {
   claim result.messages == events.count(event => event.action is :sends(_, _))
   claim result.retries == events.count(event => event.action is :retries(_, _))
 
+  // The announcement's total is of the messages that are in no phase's.
+  claim result.messages
+    == result.announcements + events.count(event => event.charged_to() is not none)
+
   Totals {
     messages: events.count(event => event.action is :sends(_, _)),
     announcements: events.count(event => event.action.is_announcement()),
@@ -114,6 +118,24 @@ pub spec fn times_sent(events: [Event], position: Size, letter: Letter) -> Int {
   events.count(event => {
     event.position == position and event.action is :sends(sent, _) and sent == letter
   })
+}
+
+// How many `message` lines the trace has for one candidate in one phase.
+pub spec fn messages_of(events: [Event], candidate: Number, phase: Int) -> Int {
+  events.count(
+    event => event.charged_to() is some((payer, sent_in))
+      and payer == candidate
+      and sent_in == phase
+  )
+}
+
+// How many `message` lines the trace has for one phase.
+pub spec fn messages_in(events: [Event], phase: Int) -> Int {
+  events.count(event => event.charged_to() is some((_, sent_in)) and sent_in == phase)
+}
+
+pub spec fn Event.charged_to(self) -> (Number, Phase)? {
+  if @action is :sends(letter, _) { letter.message.charged_to() } else { none }
 }
 
 // How many lines of the trace have the decision, at any node.
