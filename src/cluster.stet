@@ -30,7 +30,7 @@ pub type Election {
   claim shows_what_is_saved(@events, @machines)
   // No candidate starts a phase twice, and no probe is stopped or candidate rejected twice.
   claim every decision: Decision {
-    if decision.has_one_seat() { times_decided(@events, decision) <= 1 }
+    if decision.subject() is not none { times_decided(@events, decision) <= 1 }
   }
   claim every number in @ring.numbers { times_decided(@events, :runs(number, 1)) == 1 }
   // A candidate is eliminated in one phase at most, and that's its last.
@@ -157,7 +157,7 @@ pub fn elect(algorithm: Algorithm, ring: Ring, faults: Faults, seed: Int) -> Ele
   }
 
   prove every decision: Decision {
-    if decision.has_one_seat() { times_decided(cluster.events, decision) <= 1 }
+    if decision.subject() is not none { times_decided(cluster.events, decision) <= 1 }
   } by {
     decided_once(cluster, decision)
   }
@@ -402,7 +402,7 @@ fn Cluster.record(edit self, position: Size, action: Action) {
 
 // Only one node can make the decision, and that one does nothing twice.
 proof fn decided_once(cluster: Cluster, decision: Decision) {
-  require cluster.is_between_steps() and decision.has_one_seat()
+  require cluster.is_between_steps() and decision.subject() is not none
   claim times_decided(cluster.events, decision) <= 1
 
   if cluster.events.first_where(event => event.action == :decides(decision)) is some(first) {

@@ -2,7 +2,7 @@
 import ./cluster { Election }
 import ./protocol { Decision, Message, Phase }
 import ./ring { Direction, Number }
-import ./trace { Event, messages_in, messages_of, times_decided }
+import ./trace { Event, messages_in, messages_of, times_decided, times_decided_at }
 
 // A higher node, at this position, stopped the candidate as it traveled in this direction.
 pub data Stop { direction: Direction, position: Size }
@@ -34,10 +34,37 @@ pub fn Campaign.hops(self, direction: Direction) -> edit Int {
   }
 }
 
+// Whether the campaign says that the node at `position` made the decision, which is about this
+// candidate and phase.
+spec fn Campaign.shows(self, position: Size, decision: Decision) -> Bool {
+  match decision {
+    :runs(_, _) => position == @origin
+    :stops(_, _, direction) =>
+      @outcome is some(:stopped(stops)) and stops.has(Stop { direction, position })
+    :rejects(_, _, behind, ahead) => @outcome == :rejected(position, behind, ahead)
+    :wins(_) | :learns(_) => false
+  }
+}
+
+// Whether the campaign's start and elimination are just those that the trace has.
+pub spec fn Campaign.agrees_with(self, events: [Event], phase: Int) -> Bool {
+  @outcome != :stopped([]) and every position: Size {
+    every decision: Decision {
+      if decision.subject() is some((candidate, made_in))
+          and candidate == @candidate
+          and made_in == phase {
+        @shows(position, decision) == (times_decided_at(events, position, decision) > 0)
+      }
+    }
+  }
+}
+
 // The candidates that have begun each phase so far. The first is phase 1.
 type Register { phases: List<Map<Number, Campaign>> = [] }
   claim every phase in @phases {
-    every candidate, campaign in phase { campaign.candidate == candidate }
+    every candidate, campaign in phase {
+      campaign.candidate == candidate and campaign.outcome != :stopped([])
+    }
   }
 
 // Returns each phase's campaigns, in the ring's order. The first is phase 1.
@@ -54,10 +81,31 @@ pub fn campaigns_by_phase(election: Election) -> List<List<Campaign>> {
     if phase > result.size { messages_in(election.events, phase) == 0 }
   }
 
+  // A candidate has one row in each phase that it starts or is eliminated in, and the row's start
+  // and elimination are the trace's.
+  claim every index, campaigns in result {
+    campaigns.all_distinct(campaign => campaign.candidate)
+      and every campaign in campaigns { campaign.agrees_with(election.events, index + 1) }
+  }
+
+  claim every event in election.events {
+    if event.action is :decides(decision) and decision.subject() is some((candidate, phase)) {
+      phase <= result.size and any campaign in result[phase - 1] { campaign.candidate == candidate }
+    }
+  }
+
   events = election.events
   var register = Register {}
   for index, event in events {
     invariant register.adds_up(events[..index])
+    invariant every position: Size {
+      every decision: Decision {
+        if decision.subject() is not none {
+          register.shows(position, decision)
+            == (times_decided_at(events[..index], position, decision) > 0)
+        }
+      }
+    }
 
     prove if event.action is :decides(decision) {
       times_decided(events[..index], decision) < times_decided(events, decision)
@@ -67,11 +115,41 @@ pub fn campaigns_by_phase(election: Election) -> List<List<Campaign>> {
     if event.action is :decides(decision) { register.note(event.position, decision) }
   }
 
-  register.phases.map(phase => phase.values().sorted_by(campaign => campaign.origin))
+  prove every event in events {
+    if event.action is :decides(decision) and decision.subject() is not none {
+      times_decided_at(events, event.position, decision) > 0
+        and register.shows(event.position, decision)
+    }
+  }
+
+  register.in_ring_order()
+}
+
+fn Register.in_ring_order(self) -> List<List<Campaign>> {
+  claim result.size == @phases.size
+  claim every index, campaigns in result {
+    campaigns.sum(campaign => campaign.messages) == @cost_in(index + 1)
+      and campaigns.all_distinct(campaign => campaign.candidate)
+      and every campaign in campaigns { @find(campaign.candidate, index + 1) == campaign }
+  }
+
+  claim every phase: Phase {
+    every candidate: Number {
+      if @find(candidate, phase) is some(campaign) { result[phase - 1].has(campaign) }
+    }
+  }
+
+  @phases.map(phase => phase.values().sorted_by(campaign => campaign.origin))
 }
 
 spec fn Register.find(self, candidate: Number, phase: Phase) -> Campaign? {
   if phase <= @phases.size { @phases[phase - 1].get(candidate) } else { none }
+}
+
+spec fn Register.shows(self, position: Size, decision: Decision) -> Bool {
+  decision.subject() is some((candidate, phase))
+    and @find(candidate, phase) is some(campaign)
+    and campaign.shows(position, decision)
 }
 
 spec fn Register.cost_of(self, candidate: Number, phase: Phase) -> Int {
@@ -109,6 +187,12 @@ fn Register.count(edit self, direction: Direction, message: Message) {
       }
   }
 
+  claim every position: Size {
+    every decision: Decision {
+      @shows(position, decision) == (old self).shows(position, decision)
+    }
+  }
+
   (candidate, phase) = match message {
     :nomination(candidate) => (candidate, 1)
     :probe(candidate, phase, _) | :reply(candidate, phase) => (candidate, phase)
@@ -129,6 +213,21 @@ fn Register.note(edit self, position: Size, decision: Decision) {
       @cost_of(candidate, phase) == (old self).cost_of(candidate, phase)
         and (@find(candidate, phase) is not none)
           == (decision == :runs(candidate, phase) or (old self).find(candidate, phase) is not none)
+    }
+  }
+
+  // Nor does an outcome replace an elimination.
+  proved require every at: Size {
+    every earlier: Decision {
+      if @shows(at, earlier) { earlier != decision and earlier.is_upheld_by(decision) }
+    }
+  }
+
+  claim every at: Size {
+    every other: Decision {
+      if other.subject() is not none {
+        @shows(at, other) == ((at == position and other == decision) or (old self).shows(at, other))
+      }
     }
   }
 

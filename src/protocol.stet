@@ -98,9 +98,9 @@ pub spec fn Decision.is_justified(self, seat: Seat) -> Bool {
   }
 }
 
-// Whether the decision starts a candidate's phase or ends its run, which is one node's job.
-pub spec fn Decision.has_one_seat(self) -> Bool {
-  self is :runs(_, _) | :stops(_, _, _) | :rejects(_, _, _, _)
+// The candidate that the decision starts or eliminates, and in which phase.
+pub spec fn Decision.subject(self) -> (Number, Phase)? {
+  if self is :runs(candidate, phase) { (candidate, phase) } else { @loss() }
 }
 
 // The candidate that the decision eliminates, and in which phase.
@@ -143,7 +143,7 @@ pub proof fn Decision.is_upheld(self, seat: Seat, other: Decision, position: Siz
 }
 
 pub proof fn Decision.is_made_at_one_seat(self, seat: Seat, position: Size) {
-  require @has_one_seat() and @is_justified(seat)
+  require @subject() is not none and @is_justified(seat)
   require position < seat.ring.size() and @is_justified(Seat { ..seat, position })
   claim position == seat.position
 
