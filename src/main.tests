@@ -96,6 +96,57 @@ test "each reported total equals the lines of its kind in the trace" (
   })
 }
 
+// Reads the rivals in "7 is out: it's lower than node 8 (2 hops clockwise)." and its like.
+fn rivals_in(verdict: Str) -> List<Int> {
+  reasons = verdict.cut_text(" is out: it's lower than ").1 else return []
+  reasons.cut_text(", so ").0.split_text(" and ").map(reason => {
+    reason.trim_prefix("node ").cut(' ').0.to_int() else panic("a reason starts with its rival")
+  })
+}
+
+fn expect_report_matches_model(algorithm: Algorithm, numbers: [Int], faults: Str) {
+  operands = numbers.map(number => "{number}").join(" ")
+  output = run_command("{operands} -a {algorithm.name.replace("_", "-")} {faults} --trace").stdout
+  lines = output.lines()
+  sent = lines.filter(line => line.starts_with("message "))
+  of_candidates =
+    lines.filter(line => line.starts_with("  ") and line.words().first()?.to_int() is not none)
+  rows = of_candidates.filter(line => line.contains(" message"))
+  verdicts = of_candidates.filter(line => line.contains(": "))
+
+  attempts = model.attempts(algorithm, numbers)
+  expect rows.size == attempts.size and verdicts.size == attempts.size
+  for index, attempt in attempts {
+    expect rows[index].trim().starts_with("{attempt.candidate} ")
+    expect messages_in(rows[index]) == attempt.messages
+    tag = "({attempt.candidate}, phase {attempt.phase}"
+    expect attempt.messages == sent.count(line => {
+      ["{tag})", "{tag},", "nomination({attempt.candidate})"].any(part => line.contains(part))
+    })
+
+    expect verdicts[index].starts_with("  {attempt.candidate} ")
+    expect rivals_in(verdicts[index]) == attempt.rivals
+  }
+}
+
+test "each printed row has its own messages' total, and each verdict has the right rivals" (
+  algorithm: Algorithm,
+  first: i8,
+  others: [i8; 8],
+  rate: Rate,
+  seed: u16,
+) with scenarios {
+  faults = "--loss {rate} --repeat {rate} --crash {rate} --seed {seed}"
+  with_tool(() => expect_report_matches_model(algorithm, model.ring_numbers(first, others), faults))
+}
+
+test "a ring may have one node, or two, or the most extreme numbers" with scenarios {
+  (low, high) = (Int.min_value(), Int.max_value())
+  rings: List<List<Int>> = [[low], [high, low], [0, low + 1, high, -1, low, high - 1]]
+  (algorithm, numbers) = (each(Algorithm.all), rings[each(0..3)])
+  with_tool(() => expect_report_matches_model(algorithm, numbers, "--seed {low}"))
+}
+
 const example: [u8] = embed "../test/example.txt"
 
 test "a whole report draws and explains every phase" with scenarios {

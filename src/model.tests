@@ -9,8 +9,10 @@ pub data Attempt {
   clockwise_hops: Int,
   counterclockwise_hops: Int = 0,
   messages: Int,
-  is_eliminated: Bool,
+  rivals: List<Int>,  // the numbers that eliminate it, in the order that a report gives them
 }
+
+pub fn Attempt.is_eliminated(self) -> Bool { not @rivals.is_empty() }
 
 // Returns the attempts in order of phase, and then of origin.
 pub fn attempts(algorithm: Algorithm, numbers: [Int]) -> List<Attempt> {
@@ -26,10 +28,12 @@ pub fn message_total(algorithm: Algorithm, numbers: [Int]) -> Int {
   attempts(algorithm, numbers).sum(attempt => attempt.messages) + numbers.size
 }
 
+fn number_at(numbers: [Int], position: Int) -> Int { numbers[position.floor_mod(numbers.size)] }
+
 // The hops to the nearest higher number, where `step` is 1 for clockwise and -1 for the other way.
 fn hops_to_higher(numbers: [Int], origin: Int, step: Int) -> Int? {
   for hops in 1..numbers.size {
-    if numbers[(origin + step * hops).floor_mod(numbers.size)] > numbers[origin] { return hops }
+    if number_at(numbers, origin + step * hops) > numbers[origin] { return hops }
   }
 
   none
@@ -45,7 +49,7 @@ fn chang_roberts(numbers: [Int]) -> List<Attempt> {
       origin,
       clockwise_hops: hops,
       messages: hops,
-      is_eliminated: higher is not none,
+      rivals: if higher is none { [] } else { [number_at(numbers, origin + hops)] },
     }
   })
 }
@@ -67,8 +71,10 @@ fn hirschberg_sinclair(numbers: [Int]) -> List<Attempt> {
     var survivors = List<Int>()
     for origin in origins {
       probes = [probe(numbers, origin, 1, reach), probe(numbers, origin, -1, reach)]
-      is_eliminated = probes.any(((_, is_stopped)) => is_stopped)
-      if not is_eliminated { survivors.push(origin) }
+      var rivals = List<Int>()
+      if probes[0].1 { rivals.push(number_at(numbers, origin + probes[0].0)) }
+      if probes[1].1 { rivals.push(number_at(numbers, origin - probes[1].0)) }
+      if rivals.is_empty() { survivors.push(origin) }
       all.push(Attempt {
         phase,
         candidate: numbers[origin],
@@ -80,7 +86,7 @@ fn hirschberg_sinclair(numbers: [Int]) -> List<Attempt> {
         } else {
           2 * hops
         }),
-        is_eliminated,
+        rivals,
       })
     }
 
@@ -101,8 +107,14 @@ fn peterson(numbers: [Int]) -> List<Attempt> {
     for index, carrier in carriers {
       behind = carriers[(index + count - 1) % count]
       ahead = carriers[(index + 1) % count]
-      is_eliminated = carrier.candidate < max(behind.candidate, ahead.candidate)
-      if not is_eliminated {
+      beside: List<Int> = if count == 2 {
+        [ahead.candidate]
+      } else {
+        [behind.candidate, ahead.candidate]
+      }
+
+      rivals = beside.filter(other => other > carrier.candidate)
+      if rivals.is_empty() {
         survivors.push(Carrier { ..carrier, position: ahead.position })
       }
 
@@ -115,7 +127,7 @@ fn peterson(numbers: [Int]) -> List<Attempt> {
         origin: carrier.position,
         clockwise_hops: hops,
         messages: hops,
-        is_eliminated,
+        rivals,
       })
     }
 

@@ -11,6 +11,16 @@ pub fn line(ring: Ring, event: Event) -> Text {
   claim result.starts_with("message ") == (event.action is :sends(_, _))
   claim result.starts_with("retry ") == (event.action is :retries(_, _))
 
+  // An elimination's line names the number that's higher than the candidate.
+  claim if event.action is :decides(:stops(candidate, phase, direction)) {
+    stop = "stops the lower candidate {candidate} going {direction.name} in phase {phase}"
+    result.ends_with(" node {ring.numbers[event.position]} {stop}")
+  }
+
+  claim if event.action is :decides(:rejects(_, _, behind, ahead)) {
+    result.ends_with(", as {max(behind, ahead)} is next to it")
+  }
+
   time = "t={event.tick}".pad_end(6)
   node = ring.numbers[event.position]
   "{label(event.action)} {time} node {node} {describe(ring, event.position, event.action)}"

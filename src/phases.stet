@@ -1,7 +1,8 @@
 // Sorts an election's trace into phases, and works out how each candidate fared in each.
 import ./cluster { Election }
 import ./protocol { Decision, Message, Phase }
-import ./ring { Direction, Number }
+import ./ring { Direction, Number, Ring }
+import ./seat { home, hops_to, is_unbeaten }
 import ./trace { Event, messages_in, messages_of, times_decided, times_decided_at }
 
 // A higher node, at this position, stopped the candidate as it traveled in this direction.
@@ -59,6 +60,52 @@ pub spec fn Campaign.agrees_with(self, events: [Event], phase: Int) -> Bool {
   }
 }
 
+// If the candidate is eliminated, it's by a higher number on the ring. For a stop, that's the first
+// one that it meets.
+pub spec fn Campaign.is_fair(self, ring: Ring) -> Bool {
+  match @outcome {
+    some(:stopped(stops)) => not stops.is_empty()
+      and @origin == home(ring, @candidate)
+      and every stop in stops {
+        stop.position < ring.size()
+          and ring.numbers[stop.position] > @candidate
+          and is_unbeaten(
+            ring,
+            @candidate,
+            stop.direction,
+            hops_to(ring, @candidate, stop.direction, stop.position) - 1,
+          )
+      }
+    some(:rejected(_, behind, ahead)) =>
+      max(behind, ahead) > @candidate and ring.numbers.has(behind) and ring.numbers.has(ahead)
+    else => true
+  }
+}
+
+proof fn Campaign.is_as_fair_as_the_trace(self, election: Election, phase: Phase) {
+  require @agrees_with(election.events, phase)
+  claim @is_fair(election.ring)
+
+  prove times_decided_at(election.events, @origin, :runs(@candidate, phase)) > 0
+
+  if @outcome is some(:stopped(stops)) {
+    prove every stop in stops {
+      times_decided_at(election.events, stop.position, :stops(@candidate, phase, stop.direction))
+        > 0
+    }
+
+    prove times_decided_at(
+      election.events,
+      stops[0].position,
+      :stops(@candidate, phase, stops[0].direction),
+    ) > 0
+    prove election.algorithm != :peterson
+    prove @origin == home(election.ring, @candidate)
+  } else if @outcome is some(:rejected(judge, behind, ahead)) {
+    prove times_decided_at(election.events, judge, :rejects(@candidate, phase, behind, ahead)) > 0
+  }
+}
+
 // The candidates that have begun each phase so far. The first is phase 1.
 type Register { phases: List<Map<Number, Campaign>> = [] }
   claim every phase in @phases {
@@ -92,6 +139,12 @@ pub fn campaigns_by_phase(election: Election) -> List<List<Campaign>> {
     if event.action is :decides(decision) and decision.subject() is some((candidate, phase)) {
       phase <= result.size and any campaign in result[phase - 1] { campaign.candidate == candidate }
     }
+  }
+
+  claim every index, campaigns in result {
+    every campaign in campaigns { campaign.is_fair(election.ring) }
+  } by {
+    campaign.is_as_fair_as_the_trace(election, index + 1)
   }
 
   events = election.events

@@ -9,7 +9,8 @@ fn rivals(numbers: [Int], campaign: Campaign) -> List<Int> {
   match campaign.ending() {
     :goes_on(_) | :wins => []
     :stopped(stops) => stops.map(stop => numbers[stop.position])
-    :rejected(_, behind, ahead) => [max(behind, ahead)]
+    :rejected(_, behind, ahead) if behind == ahead => [ahead]
+    :rejected(_, behind, ahead) => [behind, ahead].filter(other => other > campaign.candidate)
   }
 }
 
@@ -30,7 +31,7 @@ fn expect_model(algorithm: Algorithm, numbers: [Int], seed: Int) {
         clockwise_hops: campaign.clockwise_hops,
         counterclockwise_hops: campaign.counterclockwise_hops,
         messages: campaign.messages,
-        is_eliminated: not blamed.is_empty(),
+        rivals: blamed,
       })
     }
   }

@@ -47,7 +47,7 @@ fn expect_model(algorithm: Algorithm, numbers: [Int], seed: Int) {
   expect tally.decisions.count(decision => decision is :wins(_)) == 1
   expect tally.messages == model.message_total(algorithm, numbers)
 
-  losses = model.attempts(algorithm, numbers).filter(attempt => attempt.is_eliminated)
+  losses = model.attempts(algorithm, numbers).filter(attempt => attempt.is_eliminated())
   expect Set.of(tally.decisions.filter_map(eliminated))
     == Set.of(losses.map(attempt => (attempt.candidate, attempt.phase)))
 }
