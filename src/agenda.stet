@@ -16,6 +16,11 @@ pub fn Agenda.add(edit self, delay: Tick, take item: T) {
     identical(kept, old item) or any earlier in (old self).items() { identical(earlier, kept) }
   }
 
+  // Nothing is dropped.
+  claim every given in (old self).items() + [old item] {
+    any kept in @items() { identical(given, kept) }
+  }
+
   @entries.push(Entry { tick: @now + delay, order: @added, item }, (a, b) => is_earlier(a, b))
   @added += 1
 }
@@ -28,6 +33,12 @@ pub fn Agenda.next(edit self) -> T? {
 
   claim if result is some(item) {
     any earlier in (old self).items() { identical(earlier, item) }
+  }
+
+  // Nothing is dropped, and it only returns none when nothing is left.
+  claim every earlier in (old self).items() {
+    result is some(item)
+      and (identical(earlier, item) or any kept in @items() { identical(earlier, kept) })
   }
 
   entry = try @entries.pop((a, b) => is_earlier(a, b))

@@ -37,11 +37,18 @@ pub type Election {
   claim every event in @events {
     every other in @events { event.is_upheld_by(other) }
   }
+  // No crash or loss leaves a message behind: every node is up, and has an ack for all that it
+  // sent.
+  claim every machine in @machines { machine.is_at_rest() }
 
 pub fn Election.leader(self) -> Number { @leaders[0] }
 
 // What a node runs on. A step works on a copy of what's saved, so a crash leaves only `saved`.
 data Machine { saved: Node? = none, is_up: Bool = false, crashes: Int = 0 }
+
+spec fn Machine.is_at_rest(self) -> Bool {
+  @is_up and @saved is some(node) and every letter: Letter { not node.awaits_ack(letter) }
+}
 
 spec fn has_posted(machines: [Machine], position: Size, letter: Letter) -> Bool {
   position < machines.size and machines[position].saved is some(node) and node.has_posted(letter)
@@ -106,6 +113,9 @@ type Cluster {
     }
   }
   claim every method { @ring == old @ring and @algorithm == old @algorithm }
+  claim every method {
+    every due in (old @agenda).items() { @agenda.items().has(due) }
+  }
 
 spec fn Due.is_justified(self, algorithm: Algorithm, ring: Ring) -> Bool {
   @position < ring.size()
@@ -126,15 +136,49 @@ spec fn has_clean_record(node: Node, seat: Seat, machines: [Machine]) -> Bool {
     }
 }
 
+// Whether a machine would be stuck without it: one that's down has to come up, and one that's up
+// needs a timer for each letter that it's waiting on.
+spec fn Due.is_needed(self, machines: [Machine]) -> Bool {
+  if @position >= machines.size { return false }
+  machine = machines[@position]
+  match @cause {
+    :power_up => not machine.is_up
+    :timeout(letter, crashes) => machine.is_up
+      and machine.crashes == crashes
+      and machine.saved is some(node)
+      and node.awaits_ack(letter)
+    :arrival(_) => false
+  }
+}
+
+// Whether all that's needed is on the agenda, apart from what's being handled now.
+spec fn Cluster.is_on_schedule(self, current: Due?) -> Bool {
+  every due: Due {
+    if due.is_needed(@machines) { current == due or @agenda.items().has(due) }
+  }
+}
+
+spec fn Cluster.has_timer(self, position: Size, letter: Letter) -> Bool {
+  position < @machines.size
+    and @agenda.items().has(Due { position, cause: :timeout(letter, @machines[position].crashes) })
+}
+
 pub fn elect(algorithm: Algorithm, ring: Ring, faults: Faults, seed: Int) -> Election {
   claim result.ring == ring and result.algorithm == algorithm
 
   machines = List.filled(ring.size(), Machine {})
   var cluster = Cluster { algorithm, ring, dice: Dice(faults, seed), machines }
-  for position in 0..ring.size() { cluster.agenda.add(0, Due { position, cause: :power_up }) }
+  for position in 0..ring.size() {
+    invariant every earlier in 0..position {
+      cluster.agenda.items().has(Due { position: earlier, cause: :power_up })
+    }
+
+    cluster.agenda.add(0, Due { position, cause: :power_up })
+  }
 
   while cluster.agenda.next() is some(due) {
     invariant cluster.ring == ring and cluster.algorithm == algorithm and cluster.is_between_steps()
+    invariant cluster.is_on_schedule(none)
 
     match due.cause {
       :power_up => cluster.power_up(due.position)
@@ -170,6 +214,13 @@ pub fn elect(algorithm: Algorithm, ring: Ring, faults: Faults, seed: Int) -> Ele
 
   proof trace.losses_are_upheld(cluster.events, algorithm, ring)
 
+  prove every position, machine in cluster.machines { machine.is_at_rest() } by {
+    prove not Due { position, cause: :power_up }.is_needed(cluster.machines)
+    prove every letter: Letter {
+      not Due { position, cause: :timeout(letter, machine.crashes) }.is_needed(cluster.machines)
+    }
+  }
+
   spec saved = cluster.machines
   Election { algorithm, ring, leaders, events: take cluster.events, machines: proof_only(saved) }
 }
@@ -192,8 +243,8 @@ spec fn Cluster.is_between_steps(self) -> Bool { shows_what_is_saved(@events, @m
 spec fn Cluster.decision_count(self) -> Int { @events.count(event => event.action is :decides(_)) }
 
 fn Cluster.power_up(edit self, position: Size) {
-  proved require @is_between_steps()
-  claim @is_between_steps()
+  proved require @is_between_steps() and @is_on_schedule(Due { position, cause: :power_up })
+  claim @is_between_steps() and @is_on_schedule(none)
 
   // A node that has crashed carries on from what it saved, and resends all that it's waiting on.
   claim if (old self).saved_at(position) is some(node) {
@@ -218,8 +269,8 @@ fn Cluster.power_up(edit self, position: Size) {
 fn Cluster.deliver(edit self, position: Size, packet: Packet) {
   proved require Due { position, cause: :arrival(packet) }.is_justified(@algorithm, @ring)
   proved require Due { position, cause: :arrival(packet) }.is_posted(@ring, @machines)
-  proved require @is_between_steps()
-  claim @is_between_steps()
+  proved require @is_between_steps() and @is_on_schedule(none)
+  claim @is_between_steps() and @is_on_schedule(none)
 
   // A packet only leads to a decision if it's a new letter, which is then saved as seen.
   claim if @decision_count() != (old self).decision_count() {
@@ -252,7 +303,8 @@ fn Cluster.deliver(edit self, position: Size, packet: Packet) {
 
 fn Cluster.time_out(edit self, position: Size, letter: Letter, crashes: Int) {
   proved require @is_between_steps()
-  claim @is_between_steps()
+    and @is_on_schedule(Due { position, cause: :timeout(letter, crashes) })
+  claim @is_between_steps() and @is_on_schedule(none)
 
   machine = @machines[position]
   if machine.crashes == crashes and machine.node().awaits_ack(letter) { @retry(position, letter) }
@@ -280,6 +332,17 @@ fn Cluster.finish_step(edit self, position: Size, take node: Node, output: Outpu
   }
 
   claim @is_between_steps()
+
+  // Each new letter gets a timer, or else a restart is on its way.
+  proved require @is_on_schedule(none)
+  proved require every letter: Letter {
+    if node.awaits_ack(letter) {
+      output.letters.has(letter)
+        or (@saved_at(position) is some(earlier) and earlier.awaits_ack(letter))
+    }
+  }
+
+  claim @is_on_schedule(none)
 
   // Decisions count only if they're saved.
   claim if crash != :before_saving { identical(@saved_at(position), some(old node)) }
@@ -340,6 +403,8 @@ fn Cluster.release(edit self, position: Size, output: Output) {
   claim adds_sends(old @events, @events, position, output.letters)
   claim adds_decisions(old @events, @events, position, [])
 
+  claim every letter in output.letters { @has_timer(position, letter) }
+
   if output.ack is some(ack) {
     fate = @transmit(position, :ack(ack))
     @record(position, :acknowledges(ack, fate))
@@ -347,6 +412,8 @@ fn Cluster.release(edit self, position: Size, output: Output) {
 
   for index, letter in output.letters {
     invariant adds_sends(old @events, @events, position, output.letters[..index])
+    invariant every earlier in 0..index { @has_timer(position, output.letters[earlier]) }
+    invariant every due in (old @agenda).items() { @agenda.items().has(due) }
 
     fate = @transmit_letter(position, letter)
     @record(position, :sends(letter, fate))
@@ -358,16 +425,22 @@ fn Cluster.retry_all(edit self, position: Size, letters: [Letter]) {
     and every letter in letters { node.awaits_ack(letter) }
   claim adds_sends(old @events, @events, position, [])
   claim adds_decisions(old @events, @events, position, [])
+  claim every letter in letters { @has_timer(position, letter) }
   claim @events.size == old @events.size + letters.size
   claim every index, letter in letters {
     @events[old @events.size + index].is_retry(position, letter)
   }
 
-  for letter in letters { @retry(position, letter) }
+  for index, letter in letters {
+    invariant every earlier in 0..index { @has_timer(position, letters[earlier]) }
+
+    @retry(position, letter)
+  }
 }
 
 fn Cluster.retry(edit self, position: Size, letter: Letter) {
   proved require @saved_at(position) is some(node) and node.awaits_ack(letter)
+  claim @has_timer(position, letter)
 
   fate = @transmit_letter(position, letter)
   @record(position, :retries(letter, fate))
@@ -375,6 +448,7 @@ fn Cluster.retry(edit self, position: Size, letter: Letter) {
 
 fn Cluster.transmit_letter(edit self, position: Size, letter: Letter) -> Fate {
   proved require @saved_at(position) is some(node) and node.awaits_ack(letter)
+  claim @has_timer(position, letter)
 
   crashes = @machines[position].crashes
   @agenda.add(retry_delay, Due { position, cause: :timeout(letter, crashes) })

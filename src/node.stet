@@ -53,6 +53,10 @@ pub fn Node.start(algorithm: Algorithm, number: Number) -> (Node, Output) {
   }
 
   claim every letter: Letter { not result.0.has_received(letter) }
+  claim every letter: Letter {
+    if result.0.awaits_ack(letter) { result.1.letters.has(letter) }
+  }
+
   claim result.0.decisions() == result.1.decisions == [:runs(number, 1)]
 
   (voter, reaction) = Voter.start(algorithm, number)
@@ -102,6 +106,10 @@ pub fn Node.receive(edit self, packet: Packet) -> Output {
     if (old self).awaits_ack(letter) { @awaits_ack(letter) == (packet != :ack(letter.ack())) }
   }
 
+  claim every letter: Letter {
+    if @awaits_ack(letter) { (old self).awaits_ack(letter) or result.letters.has(letter) }
+  }
+
   match packet {
     :letter(letter) => @receive_letter(letter)
     :ack(ack) => {
@@ -113,7 +121,7 @@ pub fn Node.receive(edit self, packet: Packet) -> Output {
 
 fn Node.receive_letter(edit self, letter: Letter) -> Output {
   claim every sent: Letter {
-    if (old self).awaits_ack(sent) { @awaits_ack(sent) }
+    @awaits_ack(sent) == ((old self).awaits_ack(sent) or result.letters.has(sent))
   }
 
   claim @decisions() == (old self).decisions() + result.decisions
@@ -144,7 +152,7 @@ fn Node.receive_letter(edit self, letter: Letter) -> Output {
     invariant @remembers_all(output)
     invariant @has_posted_just(output.letters, old self)
     invariant every sent: Letter {
-      if (old self).awaits_ack(sent) { @awaits_ack(sent) }
+      @awaits_ack(sent) == ((old self).awaits_ack(sent) or output.letters.has(sent))
     }
 
     invariant every seat: Seat {
@@ -176,6 +184,12 @@ fn Node.carry_out(edit self, reaction: Reaction, edit output: Output) {
   claim every letter: Letter {
     if (old self).awaits_ack(letter) { @awaits_ack(letter) }
   }
+
+  claim every letter: Letter {
+    if @awaits_ack(letter) { (old self).awaits_ack(letter) or output.letters.has(letter) }
+  }
+
+  claim (old output).letters.is_prefix_of(output.letters)
 
   claim every letter: Letter {
     Int(@has_posted(letter)) - output.letters.count_of(letter)
