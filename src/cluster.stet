@@ -1,7 +1,7 @@
 // Runs one election on a simulated cluster, until no packet is left and no node is waiting for one.
 import ./agenda { Agenda }
 import ./faults { Crash, Dice, Fate, Faults, retry_delay }
-import ./node { Letter, Node, Output, Packet }
+import ./node { Ack, Letter, Node, Output, Packet }
 import ./protocol { Decision }
 import ./ring { Number, Ring }
 import ./seat { Seat, highest }
@@ -40,6 +40,13 @@ pub type Election {
   // No crash or loss leaves a message behind: every node is up, and has an ack for all that it
   // sent.
   claim every machine in @machines { machine.is_at_rest() }
+  claim every position in 0..@ring.size() {
+    every letter: Letter {
+      if has_posted(@machines, position, letter) {
+        has_heard(@machines, @ring.neighbor(position, letter.direction), letter)
+      }
+    }
+  }
 
 pub fn Election.leader(self) -> Number { @leaders[0] }
 
@@ -54,10 +61,21 @@ spec fn has_posted(machines: [Machine], position: Size, letter: Letter) -> Bool 
   position < machines.size and machines[position].saved is some(node) and node.has_posted(letter)
 }
 
+spec fn has_heard(machines: [Machine], position: Size, letter: Letter) -> Bool {
+  position < machines.size and machines[position].saved is some(node) and node.has_heard(letter)
+}
+
 // Whether the neighbor that the letter comes from has posted it.
 spec fn is_posted_to(ring: Ring, machines: [Machine], position: Size, letter: Letter) -> Bool {
   position < ring.size()
     and has_posted(machines, ring.neighbor(position, letter.direction.opposite), letter)
+}
+
+// Whether the neighbor that the ack comes from has saved that the letter came.
+spec fn is_owed_to(ring: Ring, machines: [Machine], position: Size, ack: Ack) -> Bool {
+  position < ring.size() == machines.size
+    and machines[ring.neighbor(position, ack.direction.opposite)].saved is some(node)
+    and node.remembers(:ack(ack))
 }
 
 spec fn decisions_at(machines: [Machine], position: Size) -> [Decision] {
@@ -125,14 +143,21 @@ spec fn Due.is_justified(self, algorithm: Algorithm, ring: Ring) -> Bool {
 }
 
 spec fn Due.is_posted(self, ring: Ring, machines: [Machine]) -> Bool {
-  if @cause is :arrival(:letter(letter)) { is_posted_to(ring, machines, @position, letter) }
+  match @cause {
+    :arrival(:letter(letter)) => is_posted_to(ring, machines, @position, letter)
+    :arrival(:ack(ack)) => is_owed_to(ring, machines, @position, ack)
+    else => true
+  }
 }
 
 spec fn has_clean_record(node: Node, seat: Seat, machines: [Machine]) -> Bool {
   node.does_nothing_twice(seat)
     and node.decisions().count_of(:runs(seat.number(), 1)) >= 1
     and every letter: Letter {
-      if node.has_received(letter) { is_posted_to(seat.ring, machines, seat.position, letter) }
+      (if node.has_received(letter) { is_posted_to(seat.ring, machines, seat.position, letter) })
+        and if node.has_posted(letter) and not node.awaits_ack(letter) {
+          is_owed_to(seat.ring, machines, seat.position, letter.ack())
+        }
     }
 }
 
@@ -219,6 +244,16 @@ pub fn elect(algorithm: Algorithm, ring: Ring, faults: Faults, seed: Int) -> Ele
     prove every letter: Letter {
       not Due { position, cause: :timeout(letter, machine.crashes) }.is_needed(cluster.machines)
     }
+  }
+
+  prove every position in 0..ring.size() {
+    every letter: Letter {
+      if has_posted(cluster.machines, position, letter) {
+        has_heard(cluster.machines, ring.neighbor(position, letter.direction), letter)
+      }
+    }
+  } by {
+    is_heard(cluster, position, letter)
   }
 
   spec saved = cluster.machines
@@ -310,20 +345,25 @@ fn Cluster.time_out(edit self, position: Size, letter: Letter, crashes: Int) {
   if machine.crashes == crashes and machine.node().awaits_ack(letter) { @retry(position, letter) }
 }
 
+// No save forgets a letter, so a repeat is still a repeat after any number of crashes.
+spec fn Cluster.may_save(self, position: Size, node: Node) -> Bool {
+  position < @ring.size()
+    and node.is_justified(@seat(position))
+    and has_clean_record(node, @seat(position), @machines)
+    and if @saved_at(position) is some(earlier) {
+      every letter: Letter {
+        (if earlier.has_seen(letter) { node.has_seen(letter) })
+          and if earlier.has_posted(letter) { node.has_posted(letter) }
+      }
+    }
+}
+
 // Saves the node and only then sends its output, as far as the crash allows.
 fn Cluster.finish_step(edit self, position: Size, take node: Node, output: Output, crash: Crash?) {
-  proved require position < @ring.size() and node.is_justified(@seat(position))
+  proved require @may_save(position, node)
   proved require node.remembers_all(output) and output.is_justified(@seat(position))
 
-  // No save forgets a letter, so a repeat is still a repeat after any number of crashes.
-  proved require if @saved_at(position) is some(earlier) {
-    every letter: Letter {
-      if earlier.has_seen(letter) { node.has_seen(letter) }
-    }
-  }
-
   // The output has just the letters and decisions that are new in this save.
-  proved require has_clean_record(node, @seat(position), @machines)
   proved require node.decisions() == decisions_at(@machines, position) + output.decisions
   proved require @is_between_steps()
   proved require every letter: Letter {
@@ -346,12 +386,16 @@ fn Cluster.finish_step(edit self, position: Size, take node: Node, output: Outpu
 
   // Decisions count only if they're saved.
   claim if crash != :before_saving { identical(@saved_at(position), some(old node)) }
+  claim if crash == :before_saving {
+    identical(@saved_at(position), (old self).saved_at(position))
+  }
+
   claim if crash == :before_saving or output.decisions.is_empty() {
     @decision_count() == (old self).decision_count()
   }
 
   if crash != :before_saving {
-    @machines[position].saved = node
+    @save(position, node)
     @record_decisions(position, output.decisions)
     if crash == :before_sending {
       @hold_back(position, output.letters)
@@ -360,10 +404,43 @@ fn Cluster.finish_step(edit self, position: Size, take node: Node, output: Outpu
     }
   }
 
+  prove @is_between_steps()
   if crash is some(point) { @crash(position, point) }
 }
 
+fn Cluster.save(edit self, position: Size, take node: Node) {
+  proved require @may_save(position, node)
+  spec machine = Machine { ..(old @machines)[position], saved: old node }
+  claim identical(@machines, (old @machines).with_item_at(position, machine))
+
+  prove every ack: Ack {
+    if @saved_at(position) is some(earlier) and earlier.remembers(:ack(ack)) {
+      node.remembers(:ack(ack))
+    }
+  } by {
+    // A letter is seen by its serial alone, so any message will do.
+    spec letter = Letter {
+      direction: ack.direction.opposite,
+      serial: ack.serial,
+      message: :nomination(0),
+    }
+
+    prove node.has_seen(letter)
+  }
+
+  @machines[position].saved = node
+}
+
 fn Cluster.crash(edit self, position: Size, point: Crash) {
+  proved require @is_between_steps()
+  proved require every due: Due {
+    if due.is_needed(@machines) and due.position != position { @agenda.items().has(due) }
+  }
+
+  claim @is_between_steps() and @is_on_schedule(none)
+  claim identical(@saved_at(position), (old self).saved_at(position))
+  claim @decision_count() == (old self).decision_count()
+
   @record(position, :crashes(point))
   @machines[position].is_up = false
   @machines[position].crashes += 1
@@ -501,4 +578,16 @@ proof fn has_started(cluster: Cluster, position: Size) {
   claim times_decided(cluster.events, start) >= 1
 
   prove times_decided_at(cluster.events, position, start) >= 1
+}
+
+proof fn is_heard(cluster: Cluster, position: Size, letter: Letter) {
+  require every machine in cluster.machines { machine.is_at_rest() }
+  require has_posted(cluster.machines, position, letter)
+
+  spec next = cluster.ring.neighbor(position, letter.direction)
+  claim has_heard(cluster.machines, next, letter)
+
+  if cluster.saved_at(position) is some(sender) and cluster.saved_at(next) is some(receiver) {
+    receiver.has_heard_all_from(cluster.seat(next), sender, letter)
+  }
 }

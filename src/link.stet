@@ -55,6 +55,7 @@ pub type Inbox {
   pub readonly history: History<Message> = History(),  // every message that's been delivered
 }
   claim @history.list().size == @delivered
+  claim every serial, _ in @early { serial > @delivered }
 
 pub spec fn Inbox.has_received(self, serial: Serial, message: Message) -> Bool {
   (serial < @delivered and @history.list()[serial] == message) or @early.get(serial) == message
@@ -96,6 +97,10 @@ pub fn Inbox.accept(edit self, serial: Serial, message: Message) -> List<Message
   @early[serial] = message
   var ready = List<Message>()
   while @early.swap_remove(@delivered) is some(next) {
+    invariant every other: Serial {
+      (other < @delivered or @early.has(other)) == (other == serial or (old self).has_seen(other))
+    }
+
     invariant @history.list() == (old @history).list() + ready
     invariant every other, held in @early {
       (other == serial and held == message) or (old @early).get(other) == held

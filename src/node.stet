@@ -273,6 +273,11 @@ pub spec fn Node.has_received(self, letter: Letter) -> Bool {
   @lane(letter.direction).inbox.has_received(letter.serial, letter.message)
 }
 
+// Whether the letter has come, and has had its turn with the voter.
+pub spec fn Node.has_heard(self, letter: Letter) -> Bool {
+  @voter.heard.list().has(Send { direction: letter.direction, message: letter.message })
+}
+
 // All that the node has ever decided, in order.
 pub spec fn Node.decisions(self) -> [Decision] { @decided.list() }
 
@@ -383,4 +388,27 @@ pub proof fn Node.hears_no_more_than(self, sender: Node, seat: Seat, direction: 
 
   prove delivered.is_prefix_of(posted)
   prove every send: Send { sender.times_done(:sends(send)) <= 1 }
+}
+
+// With no gap left in an inbox, nothing is still waiting there for its turn.
+pub proof fn Node.has_heard_all_from(self, seat: Seat, sender: Node, letter: Letter) {
+  require @does_nothing_twice(seat) and sender.has_posted(letter)
+  require every other: Letter {
+    if other.direction == letter.direction {
+      (if sender.has_posted(other) { @has_seen(other) })
+        and (if @has_received(other) { sender.has_posted(other) })
+    }
+  }
+
+  claim @has_heard(letter)
+
+  spec inbox = @lane(letter.direction).inbox
+  spec posted = sender.lane(letter.direction).outbox.history.list()
+  if inbox.delivered < posted.size {
+    prove @has_seen(Letter { ..letter, serial: inbox.delivered, message: posted[inbox.delivered] })
+  }
+
+  prove @has_received(Letter { ..letter, message: inbox.history.list()[letter.serial] })
+  count_of_positive(inbox.history.list(), letter.message)
+  prove @times_heard(Send { direction: letter.direction, message: letter.message }) > 0
 }
