@@ -4,6 +4,7 @@ import ./protocol { Deed, Message, Reaction, Send }
 import ./ring { Number }
 import ./seat { Seat }
 
+// See Deed in protocol.stet.
 pub spec fn may_have_done(own: Number, heard: [Send], deed: Deed) -> Bool {
   match deed {
     :sends(send) => send.message == :nomination(own) or heard.has(send)

@@ -1,4 +1,6 @@
 // Runs one election on a simulated cluster, until no packet is left and no node is waiting for one.
+part election, proofs/cluster
+
 import ./agenda { Agenda }
 import ./faults { Crash, Dice, Fate, Faults, retry_delay }
 import ./node { Ack, Letter, Node, Output, Packet }
@@ -10,93 +12,8 @@ import ./trace {
 }
 import ./voter { Algorithm }
 
-// A completed election. That it does complete isn't proved: `elect` panics if one stalls.
-pub type Election {
-  pub readonly algorithm: Algorithm,
-  pub readonly ring: Ring,
-  pub readonly leaders: List<Number>,  // the leader, according to each node
-  pub readonly events: List<Event>,
-  machines: ProofOnly<List<Machine>>,  // what the nodes had saved at the end
-}
-  // There's exactly one leader, which is the node with the highest number, and every node knows it.
-  claim @leaders.size == @ring.size()
-  claim every leader in @leaders { leader == highest(@ring) }
-  // The trace never shows a candidate eliminated by a lower number, the leader eliminated, or
-  // anyone else as the winner. Each decision is the algorithm's own, for that place on the ring.
-  claim every event in @events { event.is_fair(@ring) }
-  claim every event in @events { event.is_justified(@algorithm, @ring) }
-  // Each message that a node saved has exactly one `message` line, and no other letter has any.
-  // The same goes for decisions.
-  claim shows_what_is_saved(@events, @machines)
-  // No candidate starts a phase twice, and no probe is stopped or candidate rejected twice.
-  claim every decision: Decision {
-    if decision.subject() is not none { times_decided(@events, decision) <= 1 }
-  }
-  claim every number in @ring.numbers { times_decided(@events, :runs(number, 1)) == 1 }
-  // A candidate is eliminated in one phase at most, and that's its last.
-  claim every event in @events {
-    every other in @events { event.is_upheld_by(other) }
-  }
-  // No crash or loss leaves a message behind: every node is up, and has an ack for all that it
-  // sent.
-  claim every machine in @machines { machine.is_at_rest() }
-  claim every position in 0..@ring.size() {
-    every letter: Letter {
-      if has_posted(@machines, position, letter) {
-        has_heard(@machines, @ring.neighbor(position, letter.direction), letter)
-      }
-    }
-  }
-
-pub fn Election.leader(self) -> Number { @leaders[0] }
-
 // What a node runs on. A step works on a copy of what's saved, so a crash leaves only `saved`.
 data Machine { saved: Node? = none, is_up: Bool = false, crashes: Int = 0 }
-
-spec fn Machine.is_at_rest(self) -> Bool {
-  @is_up and @saved is some(node) and every letter: Letter { not node.awaits_ack(letter) }
-}
-
-spec fn has_posted(machines: [Machine], position: Size, letter: Letter) -> Bool {
-  position < machines.size and machines[position].saved is some(node) and node.has_posted(letter)
-}
-
-spec fn has_heard(machines: [Machine], position: Size, letter: Letter) -> Bool {
-  position < machines.size and machines[position].saved is some(node) and node.has_heard(letter)
-}
-
-// Whether the neighbor that the letter comes from has posted it.
-spec fn is_posted_to(ring: Ring, machines: [Machine], position: Size, letter: Letter) -> Bool {
-  position < ring.size()
-    and has_posted(machines, ring.neighbor(position, letter.direction.opposite), letter)
-}
-
-// Whether the neighbor that the ack comes from has saved that the letter came.
-spec fn is_owed_to(ring: Ring, machines: [Machine], position: Size, ack: Ack) -> Bool {
-  position < ring.size() == machines.size
-    and machines[ring.neighbor(position, ack.direction.opposite)].saved is some(node)
-    and node.remembers(:ack(ack))
-}
-
-spec fn decisions_at(machines: [Machine], position: Size) -> [Decision] {
-  if position < machines.size and machines[position].saved is some(node) {
-    node.decisions()
-  } else {
-    []
-  }
-}
-
-spec fn shows_what_is_saved(events: [Event], machines: [Machine]) -> Bool {
-  every position: Size {
-    (every letter: Letter {
-      times_sent(events, position, letter) == Int(has_posted(machines, position, letter))
-    })
-      and every decision: Decision {
-        times_decided_at(events, position, decision)
-          == decisions_at(machines, position).count_of(decision)
-      }
-  }
-}
 
 type Cause =
   | power_up
@@ -124,7 +41,7 @@ type Cluster {
   claim every due in @agenda.items() { due.is_justified(@algorithm, @ring) }
   claim every event in @events { event.is_justified(@algorithm, @ring) }
   // A node only gets letters that its neighbor has posted, so no node does anything twice.
-  claim every due in @agenda.items() { due.is_posted(@ring, @machines) }
+  claim every due in @agenda.items() { due.is_genuine(@ring, @machines) }
   claim every position, machine in @machines {
     if machine.saved is some(node) {
       has_clean_record(node, Seat { algorithm: @algorithm, ring: @ring, position }, @machines)
@@ -134,59 +51,6 @@ type Cluster {
   claim every method {
     every due in (old @agenda).items() { @agenda.items().has(due) }
   }
-
-spec fn Due.is_justified(self, algorithm: Algorithm, ring: Ring) -> Bool {
-  @position < ring.size()
-    and if @cause is :arrival(packet) {
-      packet.is_justified(Seat { algorithm, ring, position: @position })
-    }
-}
-
-spec fn Due.is_posted(self, ring: Ring, machines: [Machine]) -> Bool {
-  match @cause {
-    :arrival(:letter(letter)) => is_posted_to(ring, machines, @position, letter)
-    :arrival(:ack(ack)) => is_owed_to(ring, machines, @position, ack)
-    else => true
-  }
-}
-
-spec fn has_clean_record(node: Node, seat: Seat, machines: [Machine]) -> Bool {
-  node.does_nothing_twice(seat)
-    and node.decisions().count_of(:runs(seat.number(), 1)) >= 1
-    and every letter: Letter {
-      (if node.has_received(letter) { is_posted_to(seat.ring, machines, seat.position, letter) })
-        and if node.has_posted(letter) and not node.awaits_ack(letter) {
-          is_owed_to(seat.ring, machines, seat.position, letter.ack())
-        }
-    }
-}
-
-// Whether a machine would be stuck without it: one that's down has to come up, and one that's up
-// needs a timer for each letter that it's waiting on.
-spec fn Due.is_needed(self, machines: [Machine]) -> Bool {
-  if @position >= machines.size { return false }
-  machine = machines[@position]
-  match @cause {
-    :power_up => not machine.is_up
-    :timeout(letter, crashes) => machine.is_up
-      and machine.crashes == crashes
-      and machine.saved is some(node)
-      and node.awaits_ack(letter)
-    :arrival(_) => false
-  }
-}
-
-// Whether all that's needed is on the agenda, apart from what's being handled now.
-spec fn Cluster.is_on_schedule(self, current: Due?) -> Bool {
-  every due: Due {
-    if due.is_needed(@machines) { current == due or @agenda.items().has(due) }
-  }
-}
-
-spec fn Cluster.has_timer(self, position: Size, letter: Letter) -> Bool {
-  position < @machines.size
-    and @agenda.items().has(Due { position, cause: :timeout(letter, @machines[position].crashes) })
-}
 
 pub fn elect(algorithm: Algorithm, ring: Ring, faults: Faults, seed: Int) -> Election {
   claim result.ring == ring and result.algorithm == algorithm
@@ -264,19 +128,6 @@ fn Machine.node(self) -> read Node {
   @saved else panic("a machine saves in its first step, or else crashes")
 }
 
-spec fn Cluster.seat(self, position: Size) -> Seat {
-  Seat { algorithm: @algorithm, ring: @ring, position }
-}
-
-spec fn Cluster.saved_at(self, position: Size) -> Node? {
-  if position < @machines.size { @machines[position].saved } else { none }
-}
-
-// In the middle of a step, a node has saved more than the trace shows yet.
-spec fn Cluster.is_between_steps(self) -> Bool { shows_what_is_saved(@events, @machines) }
-
-spec fn Cluster.decision_count(self) -> Int { @events.count(event => event.action is :decides(_)) }
-
 fn Cluster.power_up(edit self, position: Size) {
   proved require @is_between_steps() and @is_on_schedule(Due { position, cause: :power_up })
   claim @is_between_steps() and @is_on_schedule(none)
@@ -303,7 +154,7 @@ fn Cluster.power_up(edit self, position: Size) {
 
 fn Cluster.deliver(edit self, position: Size, packet: Packet) {
   proved require Due { position, cause: :arrival(packet) }.is_justified(@algorithm, @ring)
-  proved require Due { position, cause: :arrival(packet) }.is_posted(@ring, @machines)
+  proved require Due { position, cause: :arrival(packet) }.is_genuine(@ring, @machines)
   proved require @is_between_steps() and @is_on_schedule(none)
   claim @is_between_steps() and @is_on_schedule(none)
 
@@ -343,19 +194,6 @@ fn Cluster.time_out(edit self, position: Size, letter: Letter, crashes: Int) {
 
   machine = @machines[position]
   if machine.crashes == crashes and machine.node().awaits_ack(letter) { @retry(position, letter) }
-}
-
-// No save forgets a letter, so a repeat is still a repeat after any number of crashes.
-spec fn Cluster.may_save(self, position: Size, node: Node) -> Bool {
-  position < @ring.size()
-    and node.is_justified(@seat(position))
-    and has_clean_record(node, @seat(position), @machines)
-    and if @saved_at(position) is some(earlier) {
-      every letter: Letter {
-        (if earlier.has_seen(letter) { node.has_seen(letter) })
-          and if earlier.has_posted(letter) { node.has_posted(letter) }
-      }
-    }
 }
 
 // Saves the node and only then sends its output, as far as the crash allows.
@@ -479,7 +317,6 @@ fn Cluster.release(edit self, position: Size, output: Output) {
   claim @decision_count() == (old self).decision_count()
   claim adds_sends(old @events, @events, position, output.letters)
   claim adds_decisions(old @events, @events, position, [])
-
   claim every letter in output.letters { @has_timer(position, letter) }
 
   if output.ack is some(ack) {
@@ -549,45 +386,4 @@ fn Cluster.record(edit self, position: Size, action: Action) {
   }
 
   @events.push(Event { tick: @agenda.now, position, action })
-}
-
-// Only one node can make the decision, and that one does nothing twice.
-proof fn decided_once(cluster: Cluster, decision: Decision) {
-  require cluster.is_between_steps() and decision.subject() is not none
-  claim times_decided(cluster.events, decision) <= 1
-
-  if cluster.events.first_where(event => event.action == :decides(decision)) is some(first) {
-    prove every event in cluster.events {
-      if event.action == :decides(decision) { event.position == first.position }
-    } by {
-      decision.is_made_at_one_seat(cluster.seat(first.position), event.position)
-    }
-
-    prove times_decided(cluster.events, decision)
-      == times_decided_at(cluster.events, first.position, decision)
-    if cluster.saved_at(first.position) is some(node) {
-      node.decides_once(cluster.seat(first.position), decision)
-    }
-  }
-}
-
-proof fn has_started(cluster: Cluster, position: Size) {
-  require cluster.is_between_steps() and cluster.saved_at(position) is not none
-
-  spec start = Decision.runs(cluster.ring.numbers[position], 1)
-  claim times_decided(cluster.events, start) >= 1
-
-  prove times_decided_at(cluster.events, position, start) >= 1
-}
-
-proof fn is_heard(cluster: Cluster, position: Size, letter: Letter) {
-  require every machine in cluster.machines { machine.is_at_rest() }
-  require has_posted(cluster.machines, position, letter)
-
-  spec next = cluster.ring.neighbor(position, letter.direction)
-  claim has_heard(cluster.machines, next, letter)
-
-  if cluster.saved_at(position) is some(sender) and cluster.saved_at(next) is some(receiver) {
-    receiver.has_heard_all_from(cluster.seat(next), sender, letter)
-  }
 }

@@ -1,5 +1,7 @@
 // All that a node does and has to remember: a voter, behind links that make up for the network.
 // It's a plain value, so saving it saves the voter's progress together with the links' records.
+part proofs/node
+
 import ./history { History }
 import ./link { Inbox, Outbox, Serial }
 import ./protocol { Decision, Deed, Message, Reaction, Send }
@@ -281,41 +283,6 @@ pub spec fn Node.has_heard(self, letter: Letter) -> Bool {
 // All that the node has ever decided, in order.
 pub spec fn Node.decisions(self) -> [Decision] { @decided.list() }
 
-spec fn Node.times_posted(self, send: Send) -> Int {
-  @lane(send.direction).outbox.history.list().count_of(send.message)
-}
-
-spec fn Node.times_delivered(self, send: Send) -> Int {
-  @lane(send.direction).inbox.history.list().count_of(send.message)
-}
-
-spec fn Node.times_heard(self, send: Send) -> Int { @voter.heard.list().count_of(send) }
-
-spec fn Node.times_done(self, deed: Deed) -> Int {
-  match deed {
-    :sends(send) => if send.is_counted() { @times_posted(send) } else { 0 }
-    :decides(decision) => @decisions().count_of(decision)
-  }
-}
-
-spec fn Node.keeps_to_its_voter(self, seat: Seat) -> Bool {
-  every deed: Deed { @times_done(deed) <= Int(@voter.may_have_done(seat, deed)) }
-}
-
-pub spec fn Node.does_nothing_twice(self, seat: Seat) -> Bool {
-  @keeps_to_its_voter(seat) and every send: Send { @times_heard(send) == @times_delivered(send) }
-}
-
-pub spec fn Node.is_sound(self, seat: Seat) -> Bool {
-  @is_justified(seat) and @does_nothing_twice(seat)
-}
-
-pub spec fn Node.hears_nothing_twice(self, direction: Direction) -> Bool {
-  every send: Send {
-    if send.direction == direction and send.is_counted() { @times_delivered(send) <= 1 }
-  }
-}
-
 // Whether the node has a record of the packet that it sends: the letter itself, so that it can be
 // sent again, or for an ack, that the letter has come.
 pub spec fn Node.remembers(self, packet: Packet) -> Bool {
@@ -362,53 +329,4 @@ fn Node.lane(self, direction: Direction) -> edit Lane {
     :clockwise => @clockwise
     :counterclockwise => @counterclockwise
   }
-}
-
-pub proof fn Node.decides_once(self, seat: Seat, decision: Decision) {
-  require @does_nothing_twice(seat)
-  claim @decisions().count_of(decision) <= 1
-
-  prove @times_done(:decides(decision)) <= 1
-}
-
-// What an inbox has delivered is the start of what the neighbor's outbox has posted.
-pub proof fn Node.hears_no_more_than(self, sender: Node, seat: Seat, direction: Direction) {
-  require sender.does_nothing_twice(seat)
-  require every letter: Letter {
-    if letter.direction == direction and @has_received(letter) { sender.has_posted(letter) }
-  }
-
-  claim @hears_nothing_twice(direction)
-
-  spec delivered = @lane(direction).inbox.history.list()
-  spec posted = sender.lane(direction).outbox.history.list()
-  prove every serial, message in delivered {
-    sender.has_posted(Letter { direction, serial, message })
-  }
-
-  prove delivered.is_prefix_of(posted)
-  prove every send: Send { sender.times_done(:sends(send)) <= 1 }
-}
-
-// With no gap left in an inbox, nothing is still waiting there for its turn.
-pub proof fn Node.has_heard_all_from(self, seat: Seat, sender: Node, letter: Letter) {
-  require @does_nothing_twice(seat) and sender.has_posted(letter)
-  require every other: Letter {
-    if other.direction == letter.direction {
-      (if sender.has_posted(other) { @has_seen(other) })
-        and (if @has_received(other) { sender.has_posted(other) })
-    }
-  }
-
-  claim @has_heard(letter)
-
-  spec inbox = @lane(letter.direction).inbox
-  spec posted = sender.lane(letter.direction).outbox.history.list()
-  if inbox.delivered < posted.size {
-    prove @has_seen(Letter { ..letter, serial: inbox.delivered, message: posted[inbox.delivered] })
-  }
-
-  prove @has_received(Letter { ..letter, message: inbox.history.list()[letter.serial] })
-  count_of_positive(inbox.history.list(), letter.message)
-  prove @times_heard(Send { direction: letter.direction, message: letter.message }) > 0
 }

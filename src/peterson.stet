@@ -22,6 +22,7 @@ pub spec fn Role.is_justified(self, seat: Seat) -> Bool {
   }
 }
 
+// See Deed in protocol.stet.
 pub spec fn Role.may_have_done(self, heard: [Send], deed: Deed) -> Bool {
   latest = match self {
     :awaiting_first(_, phase) | :awaiting_second(_, phase, _) | :relay(phase) => phase

@@ -1,0 +1,75 @@
+// A completed election, and all that's proved of one.
+part of cluster
+
+// A completed election. That it does complete isn't proved: `elect` panics if one stalls.
+pub type Election {
+  pub readonly algorithm: Algorithm,
+  pub readonly ring: Ring,
+  pub readonly leaders: List<Number>,  // the leader, according to each node
+  pub readonly events: List<Event>,
+  machines: ProofOnly<List<Machine>>,  // what the nodes had saved at the end
+}
+  // There's exactly one leader, which is the node with the highest number, and every node knows it.
+  claim @leaders.size == @ring.size()
+  claim every leader in @leaders { leader == highest(@ring) }
+  // The trace never shows a candidate eliminated by a lower number, the leader eliminated, or
+  // anyone else as the winner. Each decision is the algorithm's own, for that place on the ring.
+  claim every event in @events { event.is_fair(@ring) }
+  claim every event in @events { event.is_justified(@algorithm, @ring) }
+  // Each message that a node saved has exactly one `message` line, and no other letter has any.
+  // The same goes for decisions.
+  claim shows_what_is_saved(@events, @machines)
+  // No candidate starts a phase twice, and no probe is stopped or candidate rejected twice.
+  claim every decision: Decision {
+    if decision.subject() is not none { times_decided(@events, decision) <= 1 }
+  }
+  // Every node is a candidate in phase 1.
+  claim every number in @ring.numbers { times_decided(@events, :runs(number, 1)) == 1 }
+  // A candidate is eliminated in one phase at most, and that's its last.
+  claim every event in @events {
+    every other in @events { event.is_upheld_by(other) }
+  }
+  // No crash or loss leaves a message behind: every node is up, and its neighbors have heard and
+  // acknowledged all that it sent.
+  claim every machine in @machines { machine.is_at_rest() }
+  claim every position in 0..@ring.size() {
+    every letter: Letter {
+      if has_posted(@machines, position, letter) {
+        has_heard(@machines, @ring.neighbor(position, letter.direction), letter)
+      }
+    }
+  }
+
+pub fn Election.leader(self) -> Number { @leaders[0] }
+
+spec fn shows_what_is_saved(events: [Event], machines: [Machine]) -> Bool {
+  every position: Size {
+    (every letter: Letter {
+      times_sent(events, position, letter) == Int(has_posted(machines, position, letter))
+    })
+      and every decision: Decision {
+        times_decided_at(events, position, decision)
+          == decisions_at(machines, position).count_of(decision)
+      }
+  }
+}
+
+spec fn has_posted(machines: [Machine], position: Size, letter: Letter) -> Bool {
+  position < machines.size and machines[position].saved is some(node) and node.has_posted(letter)
+}
+
+spec fn has_heard(machines: [Machine], position: Size, letter: Letter) -> Bool {
+  position < machines.size and machines[position].saved is some(node) and node.has_heard(letter)
+}
+
+spec fn decisions_at(machines: [Machine], position: Size) -> [Decision] {
+  if position < machines.size and machines[position].saved is some(node) {
+    node.decisions()
+  } else {
+    []
+  }
+}
+
+spec fn Machine.is_at_rest(self) -> Bool {
+  @is_up and @saved is some(node) and every letter: Letter { not node.awaits_ack(letter) }
+}
