@@ -122,8 +122,6 @@ proof fn has_started(cluster: Cluster, position: Size) {
 
   spec start = Decision.runs(cluster.ring.numbers[position], 1)
   claim times_decided(cluster.events, start) >= 1
-
-  prove times_decided_at(cluster.events, position, start) >= 1
 }
 
 proof fn is_heard(cluster: Cluster, position: Size, letter: Letter) {

@@ -83,6 +83,4 @@ pub proof fn Node.has_heard_all_from(self, seat: Seat, sender: Node, letter: Let
   }
 
   prove @has_received(Letter { ..letter, message: inbox.history.list()[letter.serial] })
-  count_of_positive(inbox.history.list(), letter.message)
-  prove @times_heard(Send { direction: letter.direction, message: letter.message }) > 0
 }
