@@ -36,28 +36,50 @@ The report ends with a table of costs. Each count in it is of lines in `--trace`
 | crashes | Crashes of any node | start with `crash` |
 
 ## What's proved
-These hold for every ring, algorithm, seed and rate of faults.
-- **One leader.** Any node that knows a leader knows the same one, which is the node with the highest
-  number. That number is never eliminated.
-- **Repeats do nothing.** A message that a node has already received changes nothing in it, and leads
-  to no decision and no new message. A node never forgets having received one, even in a crash. An
-  ack never affects the election.
-- **Nodes save before they send.** A message leaves only if the node has saved it, and an ack only if
-  the node has saved that the message came.
-- **Totals match the trace.** The totals of messages and of retries count just the events that the
-  trace words as `message` and `retry` lines. Printing those lines and figures is only tested.
+These hold for every ring, algorithm, seed and rate of faults. They're about elections that
+complete, and don't say that one will. The rules are numbered as in NOTES.md.
+- **One leader (1).** Any node that knows a leader knows the same one, which is the node with the
+  highest number. That number is never eliminated.
+- **Repeats do nothing (2).** A message that a node has already received changes nothing in it, and
+  leads to no decision and no new message. A node never forgets having received one, even in a crash.
+  An ack never affects the election. In the whole trace, every node starts phase 1, no candidate starts
+  a phase twice, no probe or nomination is stopped twice, and no candidate is rejected twice.
+- **Totals match the trace (3).** Each message that a node saves has exactly one `message` line, even
+  if a crash holds it up, and there are no others. The totals of messages and of retries count just the
+  events that the trace words as `message` and `retry` lines. The total in a phase's heading counts just
+  that phase's messages, and the one in a drawn row just that candidate's in that phase. The
+  announcement's total counts the rest.
+- **Nodes save before they send, and lose nothing (4).** A message leaves only if the node has saved
+  it, and an ack only if the node has saved that the message came. A node restarts with what it saved,
+  and resends every message that has no ack yet. When a run ends, every node is up, and every message
+  that a node saved has been heard by its neighbor and acknowledged.
+- **Only a higher number eliminates (6).** A nomination or a probe is stopped only by the first higher
+  node that it meets. Peterson rejects a candidate only if one of the two beside it in that phase is
+  higher. A candidate is eliminated in one phase at most, and starts no later one.
+- **Explanations name the right rivals (6).** Each elimination in the trace is in that candidate's row
+  for that phase, and no row has any other. Its explanation blames at least one number, and only higher
+  ones: the nodes that stopped the candidate, or candidates that were beside it.
+
+The proofs stop at the text of each heading, row, explanation and trace line. They cover the totals
+and rivals in that text, and not its other words. That the report prints each of those lines, and puts
+the overall totals in the right places, is only tested.
 
 ## What's checked on every run
 An election is only reported if every node has learned the leader, and each algorithm refuses a
-message that isn't one of its own. Peterson's also refuses one that's out of order. If one of these
-checks failed, the program would panic.
+message that isn't one of its own. Peterson's also refuses one that's out of order. Unless you give
+`--brief`, a candidate has to start a phase before it travels or is eliminated in it, and every row has
+to have an outcome. If one of these checks failed, the program would panic.
 
 ## What's only tested
 - That an election ends, at rates of faults up to 99%.
-- That faults change no decision and no message total.
-- That the phases, each candidate's reach and cost, and the eliminations are the algorithm's. They're
-  compared with a model (src/model.tests) on every ring of up to five nodes, and on generated ones.
-- The drawings, the explanations and the table's other columns.
+- That faults change no decision and no message total (5).
+- That every candidate but the leader does get eliminated (6), and that the other rows rightly say
+  "goes on" or "wins".
+- That the phases, and each candidate's reach and cost, are the algorithm's, and that an explanation
+  leaves out no rival. They're compared with a model (src/model.tests) on every ring of up to five
+  nodes, and on generated ones. So are the printed rows' totals and rivals, on generated rings.
+- That a node does nothing while it's down, and that a packet's line says what became of it.
+- The drawings, the explanations' other words and the table's other columns.
 
 ## Where things are
 | In src/ | What it has |
@@ -68,4 +90,6 @@ checks failed, the program would panic.
 | ring, cluster, agenda, faults | The simulation |
 | trace, phases | The record of an election, and what's worked out from it |
 | main, report, drawing, explanation, narration | The command and its output |
-| seat, lineup | Why only the highest number can win. Start with seat.stet |
+| election | A completed election, and its claims. Start here to see what's proved |
+| seat, lineup | Why each decision is the right one for the ring. Start with seat.stet |
+| history, proofs/ | What only the proofs remember, and their invariants and lemmas |
