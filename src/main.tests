@@ -147,6 +147,15 @@ test "a ring may have one node, or two, or the most extreme numbers" with scenar
   with_tool(() => expect_report_matches_model(algorithm, numbers, "--seed {low}"))
 }
 
+test "Peterson's trace names one leader, though another node announces it" with scenarios {
+  with_tool(() => {
+    trace = run_command("3 7 1 8 2 -a peterson {no_faults} --brief --trace").stdout
+    lines = trace.lines().filter(line => line.ends_with(" is the leader"))
+    expect lines.size == 5 and lines[0].contains(" node 1 ")
+    for line in lines { expect line.ends_with(" that 8 is the leader") }
+  })
+}
+
 const example: [u8] = embed "../test/example.txt"
 
 test "a whole report draws and explains every phase" with scenarios {
