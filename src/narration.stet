@@ -21,6 +21,11 @@ pub fn line(ring: Ring, event: Event) -> Text {
     result.ends_with(", as {max(behind, ahead)} is next to it")
   }
 
+  // A line that declares a leader names the one that was decided on, who may not be this node.
+  claim if event.action is :decides(:wins(leader) | :learns(leader)) {
+    result.ends_with(" that {leader} is the leader")
+  }
+
   time = "t={event.tick}".pad_end(6)
   node = ring.numbers[event.position]
   "{label(event.action)} {time} node {node} {describe(ring, event.position, event.action)}"
