@@ -100,7 +100,8 @@ fn describe_decision(decision: Decision) -> Text {
       rival = max(behind, ahead)
       "rejects the lower candidate {candidate} in phase {phase}, as {rival} is next to it"
     }
-    :wins(candidate) => "sees that {candidate} has been all the way around, and is the leader"
+    :wins(leader) =>
+      "sees {leader} come all the way around, and announces that {leader} is the leader"
     :learns(leader) => "learns that {leader} is the leader"
   }
 }
