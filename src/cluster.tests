@@ -43,11 +43,39 @@ fn expect_one_line_for_each_message(election: Election) {
   expect received == sent
 }
 
+table copies(fate: Fate) -> Int {
+  :lost or :unsent => 0
+  :carried         => 1
+  :repeated        => 2
+}
+
+// A letter arrives just as often as its `message` and `retry` lines say, and never before them.
+fn expect_arrivals_match_fates(election: Election) {
+  var on_its_way = Map<(Size, Letter), Int>()
+  for event in election.events {
+    match event.action {
+      :sends(letter, fate) | :retries(letter, fate) => {
+        receiver = election.ring.neighbor(event.position, letter.direction)
+        on_its_way.get_or_insert((receiver, letter), 0) += copies(fate)
+      }
+      :receives(letter) | :ignores(letter) | :misses(:letter(letter)) => {
+        edit left = on_its_way.get_or_insert((event.position, letter), 0)
+        expect left > 0
+        left -= 1
+      }
+      else => {}
+    }
+  }
+
+  for _, left in on_its_way { expect left == 0 }
+}
+
 fn expect_unharmed(algorithm: Algorithm, numbers: [Int], faults: Faults, seed: Int) {
   election = elect(algorithm, Ring(numbers), faults, seed)
   expect election.leaders.map(leader => some(leader)) == List.filled(numbers.size, numbers.max())
   expect decisions(election) == decisions(elect(algorithm, Ring(numbers), Faults {}, 0))
   expect_one_line_for_each_message(election)
+  expect_arrivals_match_fates(election)
 
   totals = Totals.of(election.events)
   expect totals.messages == model.message_total(algorithm, numbers)
