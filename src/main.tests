@@ -1,6 +1,7 @@
 // These tests run the real main on a simulated machine.
 import server/scenarios { CommandResult, run_command }
 import ./model
+import ./narration
 
 fn with_tool(scene: fn()) { scenarios.run(main, autostart: false, scene) }
 
@@ -49,6 +50,11 @@ test "only the chosen algorithms run" with scenarios {
   })
 }
 
+fn traced_report(algorithm: Algorithm, numbers: [Int], faults: Str) -> Text {
+  operands = numbers.map(number => "{number}").join(" ")
+  run_command("{operands} -a {algorithm.name.replace("_", "-")} {faults} --trace").stdout
+}
+
 // The number just before the word "message" in a line.
 fn messages_in(line: Str) -> Int {
   line.cut_text(" message").0.words().last()?.to_int() else panic("the line has a count")
@@ -64,10 +70,9 @@ test "each reported total equals the lines of its kind in the trace" (
   seed: u16,
 ) with scenarios {
   numbers = model.ring_numbers(first, others)
-  operands = numbers.map(number => "{number}").join(" ")
   faults = "--loss {rate} --repeat {rate} --crash {rate} --seed {seed}"
   with_tool(() => {
-    output = run_command("{operands} -a {algorithm.name.replace("_", "-")} {faults} --trace").stdout
+    output = traced_report(algorithm, numbers, faults)
     lines = output.lines()
     reported = lines[lines.size - 1].words().filter_map(word => word.to_int())
     expect reported == [
@@ -86,6 +91,7 @@ test "each reported total equals the lines of its kind in the trace" (
     sent = lines.filter(line => line.starts_with("message "))
     announced = sent.count(line => line.contains("announcement("))
     expect lines.filter(line => line.starts_with("Total: ")).map(messages_in) == [sent.size]
+    expect output.contains(", plus {reported[2].with_noun("retry", "retries")}\n")
     expect lines.filter(line => line.starts_with("Announcement: ")).map(messages_in) == [announced]
     for index, heading in lines.filter(line => line.starts_with("Phase ")) {
       phase = ", phase {index + 1}"
@@ -93,6 +99,26 @@ test "each reported total equals the lines of its kind in the trace" (
         line.contains("{phase})") or line.contains("{phase},") or line.contains("nomination(")
       })
     }
+  })
+}
+
+test "the printed trace is all of the election that the options ask for" (
+  algorithm: Algorithm,
+  first: i8,
+  others: [i8; 4],
+  loss: Rate,
+  repeat: Rate,
+  crash: Rate,
+  seed: Int,
+) with scenarios {
+  ring = Ring(model.ring_numbers(first, others))
+  events = cluster.elect(algorithm, ring, Faults { loss, repeat, crash }, seed).events
+  trace = events.map(event => narration.line(ring, event)).join("\n")
+  faults = "--loss {loss} --repeat {repeat} --crash {crash} --seed {seed}"
+  with_tool(() => {
+    output = traced_report(algorithm, ring.numbers, faults)
+    expect output.contains("Faults: loss {loss}%, repeat {repeat}%, crash {crash}%, seed {seed}\n")
+    expect output.contains(": trace ==\n{trace}\n\n== Costs ==")
   })
 }
 
@@ -105,8 +131,7 @@ fn rivals_in(verdict: Str) -> List<Int> {
 }
 
 fn expect_report_matches_model(algorithm: Algorithm, numbers: [Int], faults: Str) {
-  operands = numbers.map(number => "{number}").join(" ")
-  output = run_command("{operands} -a {algorithm.name.replace("_", "-")} {faults} --trace").stdout
+  output = traced_report(algorithm, numbers, faults)
   lines = output.lines()
   sent = lines.filter(line => line.starts_with("message "))
   of_candidates =
