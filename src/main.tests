@@ -130,6 +130,43 @@ fn rivals_in(verdict: Str) -> List<Int> {
   })
 }
 
+// In Peterson, the position that keeps or drops the candidate: the next active one, if any.
+fn judge_of(attempt: model.Attempt, attempts: [model.Attempt]) -> Int? {
+  active = attempts.filter(other => other.phase == attempt.phase).map(other => other.origin)
+  if active.size == 1 { return none }
+  active.first_where(position => position > attempt.origin) else active[0]
+}
+
+// The model's mark for each node, with an arrowhead on each side that the candidate comes from.
+fn expected_marks(numbers: [Int], attempt: model.Attempt, judge: Int?) -> List<Text> {
+  var from_left = Set<Int>(), from_right = Set<Int>()
+  for hop in 1..=attempt.clockwise_hops { from_left.add((attempt.origin + hop) % numbers.size) }
+  for hop in 1..=attempt.counterclockwise_hops {
+    from_right.add((attempt.origin - hop).floor_mod(numbers.size))
+  }
+
+  List.filled_by(numbers.size, position => {
+    var mark = if from_left.has(position) or from_right.has(position) { '+' } else { '.' }
+    if judge is none and attempt.rivals.has(numbers[position]) { mark = 'x' }
+    if judge == position {
+      mark = if attempt.is_eliminated() { 'x' } else { '@' }
+    }
+
+    if position == attempt.origin { mark = 'o' }
+    left = if from_left.has(position) { ">" } else { "" }
+    right = if from_right.has(position) { "<" } else { "" }
+    "{left}{mark}{right}"
+  })
+}
+
+const filler = ascii_set(" -0123456789")
+
+// Reads the marks and their arrowheads in a row such as "  7  --+<--o-->+-->x   +<-  6 messages".
+fn marks_in(row: Str) -> List<Text> {
+  parts = row.cut_text(" message").0.split_in(filler)
+  parts.filter(part => part != "").map(part => "{part}")
+}
+
 fn expect_report_matches_model(algorithm: Algorithm, numbers: [Int], faults: Str) {
   output = traced_report(algorithm, numbers, faults)
   lines = output.lines()
@@ -151,10 +188,29 @@ fn expect_report_matches_model(algorithm: Algorithm, numbers: [Int], faults: Str
 
     expect verdicts[index].starts_with("  {attempt.candidate} ")
     expect rivals_in(verdicts[index]) == attempt.rivals
+
+    judge = if algorithm == :peterson { judge_of(attempt, attempts) } else { none }
+    expect marks_in(rows[index]) == expected_marks(numbers, attempt, judge)
+    if judge is some(position) {
+      expect verdicts[index].contains(", so node {numbers[position]} ")
+    }
+
+    if not attempt.is_eliminated() {
+      is_last_phase = attempts.all(other => other.phase <= attempt.phase)
+      expect verdicts[index].contains(if is_last_phase { " wins: " } else { " goes on: " })
+    }
+
+    start = "starts phase {attempt.phase} for candidate {attempt.candidate}"
+    expect lines.count(line => line.ends_with(" node {numbers[attempt.origin]} {start}")) == 1
   }
+
+  leader = numbers.max() else panic("a ring has a node")
+  nodes = numbers.size.with_noun("node", "nodes")
+  expect output.contains("\nLeader: node {leader}, known to {numbers.size} of {nodes}\n")
+  expect lines.count(line => line.ends_with(" that {leader} is the leader")) == numbers.size
 }
 
-test "each printed row has its own messages' total, and each verdict has the right rivals" (
+test "each printed row, verdict and start of a phase matches the model, and so does the leader" (
   algorithm: Algorithm,
   first: i8,
   others: [i8; 8],
