@@ -39,7 +39,8 @@ The report ends with a table of costs. Each count in it is of lines in `--trace`
 These hold for every ring, algorithm, seed and rate of faults. They're about elections that
 complete, and don't say that one will. The rules are numbered as in NOTES.md.
 - **One leader (1).** Any node that knows a leader knows the same one, which is the node with the
-  highest number. That number is never eliminated.
+  highest number. That number is never eliminated, and it's the leader in each trace line that
+  declares one.
 - **Repeats do nothing (2).** A message that a node has already received changes nothing in it, and
   leads to no decision and no new message. A node never forgets having received one, even in a crash.
   An ack never affects the election. In the whole trace, every node starts phase 1, no candidate starts
@@ -51,18 +52,17 @@ complete, and don't say that one will. The rules are numbered as in NOTES.md.
   announcement's total counts the rest.
 - **Nodes save before they send, and lose nothing (4).** A message leaves only if the node has saved
   it, and an ack only if the node has saved that the message came. A node restarts with what it saved,
-  and resends every message that has no ack yet. When a run ends, every node is up, and every message
-  that a node saved has been heard by its neighbor and acknowledged.
+  and the trace shows it resending every message that has no ack yet. When a run ends, every node is
+  up, and every message that a node saved has been heard by its neighbor and acknowledged.
 - **Only a higher number eliminates (6).** A nomination or a probe is stopped only by the first higher
   node that it meets. Peterson rejects a candidate only if one of the two beside it in that phase is
   higher. A candidate is eliminated in one phase at most, and starts no later one.
-- **Explanations name the right rivals (6).** Each elimination in the trace is in that candidate's row
-  for that phase, and no row has any other. Its explanation blames at least one number, and only higher
-  ones: the nodes that stopped the candidate, or candidates that were beside it.
+- **Explanations name the right rivals (6).** Each elimination in the trace has an explanation in
+  that phase, and no other elimination does. It blames at least one number, and only higher ones: the
+  nodes that stopped the candidate, or candidates that were beside it.
 
-The proofs stop at the text of each heading, row, explanation and trace line. They cover the totals
-and rivals in that text, and not its other words. That the report prints each of those lines, and puts
-the overall totals in the right places, is only tested.
+The proofs stop at the text of each heading, row, explanation and trace line. They cover the totals,
+rivals and leaders in that text, and not its other words or a drawing's marks.
 
 ## What's checked on every run
 An election is only reported if every node has learned the leader, and each algorithm refuses a
@@ -71,15 +71,19 @@ message that isn't one of its own. Peterson's also refuses one that's out of ord
 to have an outcome. If one of these checks failed, the program would panic.
 
 ## What's only tested
+- That the election is the one that the command line asks for, and that the report prints each of its
+  lines, with the leader and the overall totals in the right places.
 - That an election ends, at rates of faults up to 99%.
 - That faults change no decision and no message total (5).
 - That every candidate but the leader does get eliminated (6), and that the other rows rightly say
   "goes on" or "wins".
 - That the phases, and each candidate's reach and cost, are the algorithm's, and that an explanation
   leaves out no rival. They're compared with a model (src/model.tests) on every ring of up to five
-  nodes, and on generated ones. So are the printed rows' totals and rivals, on generated rings.
-- That a node does nothing while it's down, and that a packet's line says what became of it.
-- The drawings, the explanations' other words and the table's other columns.
+  nodes, and on generated ones. So are the printed drawings, totals and verdicts, on generated rings.
+- That the network does what the trace says: each `message` or `retry` arrives once, twice or never,
+  as its line says, and nothing is resent without a line.
+- That a node does nothing while it's down.
+- The other words of the explanations and the trace, and the table's other columns.
 
 ## Where things are
 | In src/ | What it has |
