@@ -8,6 +8,11 @@
   message for each node. It's in the message total, and is also shown by itself.
 - **Do nodes save to real files?** Here their disks are simulated, as their links are. A crash is a
   node's and not the command's, and every crashed node comes back with its disk intact.
+- **Does a run have to fit in a laptop's memory at any rate of faults?** Here it keeps its whole trace,
+  even with `--brief`, so memory grows with the retries. Chang-Roberts's worst case takes 150 MB on
+  1,000 nodes at the default rates, but with `--loss 99` it takes 1.3 GB on 64 nodes and 4.9 GB on 128.
+  Without `--trace` it could just count retries and acks, but those totals would no longer be worked
+  out from the trace.
 
 ## Rules that must always hold
 1. Every completed election has exactly one leader, and all the nodes know who it is.
@@ -38,4 +43,4 @@
 - A run goes on until every message is acknowledged, and its totals include all of that.
 - The algorithms always run in the same order, each from the same seed. So one's report is the same
   whether or not the others run.
-- A run keeps its whole trace in memory: about 150 MB for Chang-Roberts's worst case on 1,000 nodes.
+- An ack that arrives has no line in the trace, so a crash while handling one may seem to have no cause.
