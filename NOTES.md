@@ -1,18 +1,7 @@
 # Notes
 
 ## Open questions about the spec
-- **Whom does Peterson's algorithm elect?** Its numbers move from node to node, and textbooks differ
-  on whether the last node to carry one leads, or the node that it names. Here a candidate is a
-  number and the node that it names leads, so all three algorithms elect the highest node.
-- **Is telling everyone the result part of the cost?** Here it is: the announcement takes one
-  message for each node. It's in the message total, and is also shown by itself.
-- **Do nodes save to real files?** Here their disks are simulated, as their links are. A crash is a
-  node's and not the command's, and every crashed node comes back with its disk intact.
-- **Does a run have to fit in a laptop's memory at any rate of faults?** Here it keeps its whole trace,
-  even with `--brief`, so memory grows with the retries. Chang-Roberts's worst case takes 150 MB on
-  1,000 nodes at the default rates, but with `--loss 99` it takes 1.3 GB on 64 nodes and 4.9 GB on 128.
-  Without `--trace` it could just count retries and acks, but those totals would no longer be worked
-  out from the trace.
+None.
 
 ## Rules that must always hold
 1. Every completed election has exactly one leader, and all the nodes know who it is.
@@ -23,11 +12,22 @@
 5. Lost packets, repeats and crashes cost retries and time. They never change the leader, the
    eliminations or the number of protocol messages.
 6. Every candidate but the leader is eliminated once, by a higher number, and the report says which.
+7. Every figure in a survey comes from what plain runs of its rings report, with the same rates and
+   seed.
+8. Up to size 8, no ring of that size, whatever its numbers, costs less than a survey's `fewest` or
+   more than its `most`.
+9. The rates of faults change nothing in a survey but its retries and the line that states the rates.
 
 ## Other rules
 - A ring has one node or more. Its numbers are any integers, all different. A lone node elects itself.
 - A bad command line exits with 2, and runs no election. A rate of 100% is refused.
 - Every node is a candidate, and they all start at once. No node knows the ring's size.
+- In Peterson, a candidate is a number, and the node that it names leads. So all three algorithms
+  elect the highest node.
+- The announcement takes one message for each node. It's in the message total, and is also shown by
+  itself.
+- The nodes' disks are simulated. A crash is a node's and not the command's, and every crashed node
+  comes back with its disk intact.
 - Phases count from 1, so a Hirschberg-Sinclair probe goes up to 2^(phase - 1) hops. Chang-Roberts
   has one phase.
 - In Hirschberg-Sinclair, both of a candidate's probes may be stopped. That's two decisions in the
@@ -44,3 +44,20 @@
 - The algorithms always run in the same order, each from the same seed. So one's report is the same
   whether or not the others run.
 - An ack that arrives has no line in the trace, so a crash while handling one may seem to have no cause.
+- An election keeps its whole trace, even with `--brief`. A survey needs little more memory than its
+  costliest election.
+- A survey's sizes are 1 to 1000, all different, and reported in the order given. Size n uses the
+  numbers 1 to n, with n first.
+- Up to size 8, a survey tries every such ring once, in dictionary order, and `--samples` has no effect.
+  Above 8 it tries the rising, falling and interleaved rings, and then `--samples` shuffled ones (0 to
+  10000, 100 by default).
+- To interleave, first interleave the higher half of the numbers, rounded down. Then put one of the
+  rest after each, lowest first, and any left over at the end.
+- Shuffles are drawn evenly, and may repeat. They depend only on the seed and the size, and more samples
+  only append rings.
+- `fewest` and `most` cover all the rings tried, and name the first ring that gives each. `mean`,
+  `cheapest on` and `mean retries` leave out the three fixed rings, and are `-` if that leaves none.
+- Means have one decimal, with exact halves rounded up. In `cheapest on`, only the chosen algorithms
+  compete, and a tie counts for each.
+- A survey refuses a missing, repeated or out-of-range size, a bad `--samples` and `--trace`. A plain run
+  refuses `--samples` and `--list`. Each refusal names the size or option at fault.
