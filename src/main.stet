@@ -1,22 +1,30 @@
-// The command: it reads the options, runs each election and prints the report.
+// The command: it reads the options, runs the elections and prints the report.
 import cli
 import io
 import ./cluster
 import ./faults { Faults, Percent }
 import ./report
 import ./ring { Number, Ring }
+import ./selection { Samples, Selection }
+import ./survey { Survey }
+import ./survey_report
 import ./voter { Algorithm }
 
+const default_samples = 100
+
 // Runs leader elections around a ring of numbered nodes, on a simulated network.
+// To compare their costs over many rings of each size, try: elect --survey 4 8 64
 data Options {
-  numbers: List<Number>,        // the nodes' numbers, in clockwise order
+  numbers: List<Number>,  // the nodes' numbers, in clockwise order, or a survey's sizes
   algorithms: List<Algorithm>,  // run this one, and not all three
-  loss: Percent = 10,           // how many packets are lost
-  repeat: Percent = 10,         // how many of the other packets arrive twice
-  crash: Percent = 2,           // how many of a node's steps end in a crash
-  seed: Int = 1,                // the same seed gives the same faults
-  brief: Bool,                  // leave out the drawings and explanations
-  trace: Bool,                  // also list every packet, decision and crash
+  loss: Percent = 10,  // how many packets are lost
+  repeat: Percent = 10,  // how many of the other packets arrive twice
+  crash: Percent = 2,  // how many of a node's steps end in a crash
+  seed: Int = 1,  // the same seed gives the same faults and shuffles
+  brief: Bool,  // leave out the drawings and explanations, or a survey's best and worst rings
+  trace: Bool,  // also list every packet, decision and crash
+  survey: Bool,  // try many rings of each size that's given (1 to 1000)
+  samples: Samples?,  // how many shuffled rings a survey tries above size 8 (100 by default)
 }
 
 Options is cli.Cli {
@@ -24,25 +32,52 @@ Options is cli.Cli {
   algorithms as "-a --algorithm",
   loss as "--loss PERCENT",
   repeat as "--repeat PERCENT",
-  crash as "--crash PERCENT"
+  crash as "--crash PERCENT",
+  samples as "--samples K"
+}
+
+fn Options.faults(self) -> Faults { Faults { loss: @loss, repeat: @repeat, crash: @crash } }
+
+fn Options.chosen_algorithms(self) -> List<Algorithm> {
+  Algorithm.all.filter(algorithm => @algorithms.is_empty() or @algorithms.has(algorithm))
 }
 
 fn main() -> u8 {
   options = cli.read<Options>("elect") catch e { return cli.report(e) }
+  if options.survey { run_survey(options) } else { run_ring(options) }
+}
+
+fn run_ring(options: Options) -> u8 {
+  if options.samples is not none { return io.report(2, "elect: --samples needs --survey") }
   ring = Ring(options.numbers) catch e { return io.report(2, "elect: {e}") }
-  faults = Faults { loss: options.loss, repeat: options.repeat, crash: options.crash }
-  report.print_setup(ring, faults, options.seed)
+  report.print_setup(ring, options.faults(), options.seed)
   if not options.brief { report.print_legend() }
 
   var costs = List<List<Text>>()
-  for algorithm in Algorithm.all {
-    if not options.algorithms.is_empty() and not options.algorithms.has(algorithm) { continue }
-    election = cluster.elect(algorithm, ring, faults, options.seed)
+  for algorithm in options.chosen_algorithms() {
+    election = cluster.elect(algorithm, ring, options.faults(), options.seed)
     if not options.brief { report.print_phases(election) }
     if options.trace { report.print_trace(election) }
     costs.push(report.cost_row(election))
   }
 
   report.print_costs(costs)
+  0
+}
+
+fn run_survey(options: Options) -> u8 {
+  if options.trace {
+    return io.report(2, "elect: --trace can't be used with --survey")
+  }
+
+  sizes = selection.sizes_of(options.numbers) catch e { return io.report(2, "elect: {e}") }
+  survey_report.print_setup(options.numbers, options.faults(), options.seed)
+  for size in sizes {
+    rings = Selection { size, samples: options.samples else default_samples, seed: options.seed }
+    results = Survey(rings, options.chosen_algorithms(), options.faults())
+    survey_report.print_summary(results)
+    if not options.brief { survey_report.print_extremes(results) }
+  }
+
   0
 }

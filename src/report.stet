@@ -10,7 +10,14 @@ import ./ring { Ring }
 import ./trace { Totals, messages_in }
 
 pub fn print_setup(ring: Ring, faults: Faults, seed: Int) {
-  Console.print("Ring, clockwise: {ring.numbers.map(number => "{number}").join(" ")}")
+  Console.print("Ring, clockwise: {spaced(ring.numbers)}")
+  print_faults(faults, seed)
+}
+
+// Writes the numbers as a command line takes them.
+pub fn spaced(numbers: [Int]) -> Text { numbers.map(number => "{number}").join(" ") }
+
+pub fn print_faults(faults: Faults, seed: Int) {
   Console.print(
     "Faults: loss {faults.loss}%, repeat {faults.repeat}%, crash {faults.crash}%, seed {seed}"
   )
@@ -75,13 +82,16 @@ pub fn cost_row(election: Election) -> List<Text> {
   [election.algorithm.title] + figures.map(figure => "{figure}")
 }
 
-pub fn print_costs(rows: [List<Text>]) {
-  alignments = List.filled_by(cost_headings.size, column => {
+pub fn print_costs(rows: [List<Text>]) { print_table("Costs", cost_headings, rows) }
+
+// Each row has a name, and then its figures.
+pub fn print_table(title: Str, headings: List<Text>, rows: [List<Text>]) {
+  alignments = List.filled_by(headings.size, column => {
     if column == 0 { unicode.Align.left } else { unicode.Align.right }
   })
 
-  print_heading("Costs")
-  Console.print(unicode.format_table([cost_headings] + rows, alignments).trim_end())
+  print_heading(title)
+  Console.print(unicode.format_table([headings] + rows, alignments).trim_end())
 }
 
 fn print_heading(title: Str) { Console.print("\n== {title} ==") }

@@ -11,6 +11,30 @@ const max_exhaustive_size = 8
 pub type RingSize = Int where 1 <= it <= max_size
 pub type Samples = Int where 0 <= it <= 10_000
 
+pub type SizeError = missing | out_of_range(Int) | repeated(RingSize)
+
+SizeError is Shown {
+  fn text(self) -> LogLine {
+    match self {
+      :missing => "--survey needs at least one ring size"
+      :out_of_range(size) => "a ring size must be 1 to {max_size}, not {size}"
+      :repeated(size) => "the size {size} is given twice"
+    }
+  }
+}
+
+pub fn sizes_of(numbers: [Int]) -> List<RingSize> {
+  if numbers.is_empty() { fail SizeError.missing }
+  var sizes = List<RingSize>()
+  for number in numbers {
+    size = RingSize.of(number) else fail SizeError.out_of_range(number)
+    if sizes.has(size) { fail SizeError.repeated(size) }
+    sizes.push(size)
+  }
+
+  sizes
+}
+
 // The rings that come before the shuffled ones, in order.
 type Pattern = rising | falling | interleaved
 

@@ -1,0 +1,45 @@
+// Prints a survey, one size at a time.
+import ./faults { Faults }
+import ./report { spaced }
+import ./selection { Selection }
+import ./survey { Survey }
+
+pub fn print_setup(sizes: [Int], faults: Faults, seed: Int) {
+  Console.print("Survey of messages, sizes: {spaced(sizes)}")
+  report.print_faults(faults, seed)
+}
+
+const headings: List<Text> = ["", "fewest", "mean", "most", "cheapest on", "mean retries"]
+
+pub fn print_summary(results: Survey) {
+  rows = List.filled_by(results.algorithms.size, column => summary_row(results, column))
+  report.print_table(title(results.selection), headings, rows)
+}
+
+fn title(rings: Selection) -> Text {
+  if rings.is_exhaustive() {
+    return "Size {rings.size}: every ring, {rings.count()} in all"
+  }
+
+  "Size {rings.size}: {rings.fixed_count()} fixed rings, {rings.samples} shuffled"
+}
+
+fn summary_row(results: Survey, column: Size) -> List<Text> {
+  name = results.algorithms[column].title
+  (fewest, most) = ("{results.fewest(column).messages}", "{results.most(column).messages}")
+  averages = results.averages(column) else return [name, fewest, "-", most, "-", "-"]
+  cheapest_on = "{averages.cheapest_on} of {averages.rings}"
+  [name, fewest, "{averages.messages}", most, cheapest_on, "{averages.retries}"]
+}
+
+pub fn print_extremes(results: Survey) {
+  Console.print("")
+  for column, algorithm in results.algorithms {
+    Console.print("{algorithm.title} fewest: {numbers_of(results, results.fewest(column).index)}")
+    Console.print("{algorithm.title} most: {numbers_of(results, results.most(column).index)}")
+  }
+}
+
+fn numbers_of(results: Survey, index: Size) -> Text {
+  spaced(results.selection.ring(index).numbers)
+}
