@@ -25,6 +25,7 @@ data Options {
   trace: Bool,  // also list every packet, decision and crash
   survey: Bool,  // try many rings of each size that's given (1 to 1000)
   samples: Samples?,  // how many shuffled rings a survey tries above size 8 (100 by default)
+  list: Bool,  // also list every ring of a survey, with its messages+retries
 }
 
 Options is cli.Cli {
@@ -49,6 +50,7 @@ fn main() -> u8 {
 
 fn run_ring(options: Options) -> u8 {
   if options.samples is not none { return io.report(2, "elect: --samples needs --survey") }
+  if options.list { return io.report(2, "elect: --list needs --survey") }
   ring = Ring(options.numbers) catch e { return io.report(2, "elect: {e}") }
   report.print_setup(ring, options.faults(), options.seed)
   if not options.brief { report.print_legend() }
@@ -77,6 +79,7 @@ fn run_survey(options: Options) -> u8 {
     results = Survey(rings, options.chosen_algorithms(), options.faults())
     survey_report.print_summary(results)
     if not options.brief { survey_report.print_extremes(results) }
+    if options.list { survey_report.print_list(results) }
   }
 
   0

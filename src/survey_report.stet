@@ -40,6 +40,14 @@ pub fn print_extremes(results: Survey) {
   }
 }
 
+pub fn print_list(results: Survey) {
+  Console.print("")
+  for index, row in results.costs {
+    costs = row.map(cost => "{cost.messages}+{cost.retries}").join(" ")
+    Console.print("ring {numbers_of(results, index)}: {costs}")
+  }
+}
+
 fn numbers_of(results: Survey, index: Size) -> Text {
   spaced(results.selection.ring(index).numbers)
 }

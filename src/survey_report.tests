@@ -94,6 +94,61 @@ test "with no shuffled rings, there are no averages" with scenarios {
   expect_report("--survey 9 16 --samples 0 --loss 30 --seed 7", expected)
 }
 
+test "a list ends each size with the costs of every ring" with scenarios {
+  expected = """
+    Survey of messages, sizes: 3 11
+    Faults: loss 0%, repeat 0%, crash 0%, seed 1
+
+    == Size 3: every ring, 2 in all ==
+                         fewest  mean  most  cheapest on  mean retries
+    Hirschberg-Sinclair      26  26.0    26       0 of 2           0.0
+    Peterson                 12  12.0    12       2 of 2           0.0
+
+    Hirschberg-Sinclair fewest: 3 1 2
+    Hirschberg-Sinclair most: 3 1 2
+    Peterson fewest: 3 1 2
+    Peterson most: 3 1 2
+
+    ring 3 1 2: 26+0 12+0
+    ring 3 2 1: 26+0 12+0
+
+    == Size 11: 3 fixed rings, 0 shuffled ==
+                         fewest  mean  most  cheapest on  mean retries
+    Hirschberg-Sinclair     122     -   165            -             -
+    Peterson                 44     -    88            -             -
+
+    Hirschberg-Sinclair fewest: 11 1 2 3 4 5 6 7 8 9 10
+    Hirschberg-Sinclair most: 11 1 7 2 10 3 8 4 9 5 6
+    Peterson fewest: 11 1 2 3 4 5 6 7 8 9 10
+    Peterson most: 11 1 7 2 10 3 8 4 9 5 6
+
+    ring 11 1 2 3 4 5 6 7 8 9 10: 122+0 44+0
+    ring 11 10 9 8 7 6 5 4 3 2 1: 122+0 44+0
+    ring 11 1 7 2 10 3 8 4 9 5 6: 165+0 88+0
+
+    """
+  expect_report(
+    "--survey 3 11 --samples 0 --list -a peterson -a hirschberg-sinclair {no_faults}",
+    expected,
+  )
+}
+
+test "a brief survey may have a list" with scenarios {
+  expected = """
+    Survey of messages, sizes: 3
+    Faults: loss 0%, repeat 0%, crash 0%, seed 1
+
+    == Size 3: every ring, 2 in all ==
+              fewest  mean  most  cheapest on  mean retries
+    Peterson      12  12.0    12       2 of 2           0.0
+
+    ring 3 1 2: 12+0
+    ring 3 2 1: 12+0
+
+    """
+  expect_report("--survey 3 --brief --list -a peterson -a peterson {no_faults}", expected)
+}
+
 test "a bad survey is refused by the name of what's wrong, before any report" with scenarios {
   (arguments, message) = each(
     ("--survey", "--survey needs at least one ring size"),
@@ -106,6 +161,7 @@ test "a bad survey is refused by the name of what's wrong, before any report" wi
     ("--survey 9 --samples few", "--samples has to be an integer (see --help)"),
     ("--survey 4 --trace", "--trace can't be used with --survey"),
     ("3 1 2 --samples 100", "--samples needs --survey"),
+    ("3 1 2 --list", "--list needs --survey"),
   )
 
   with_tool(() => {
