@@ -1,6 +1,7 @@
 // These tests run surveys through the real main, on a simulated machine.
 import server/scenarios { CommandResult, run_command }
 import ./main
+import ./voter { Algorithm }
 
 const no_faults = "--loss 0 --repeat 0 --crash 0"
 
@@ -166,5 +167,121 @@ test "a bad survey is refused by the name of what's wrong, before any report" wi
 
   with_tool(() => {
     expect run_command(arguments) == CommandResult { exit_code: 2, stderr: "elect: {message}\n" }
+  })
+}
+
+// The lines of a survey that list its rings, as in "ring 3 1 2: 26+0 12+0".
+fn list_in(output: Str) -> List<Text> {
+  output.lines().filter(line => line.starts_with("ring ")).map(line => "{line}")
+}
+
+fn numbers_in(listed: Str) -> Str { listed.trim_prefix("ring ").cut(':').0 }
+
+test "a size's shuffles depend on the seed, and not on the other sizes or options" with scenarios {
+  with_tool(() => {
+    rings = List.filled_by(3, run => {
+      arguments = ["10", "9 10 --samples 2 --loss 40 -a peterson", "10 --samples 2 --seed 2"][run]
+      listed = list_in(run_command("--survey {arguments} --list").stdout)
+      listed.filter(line => line.starts_with("ring 10 ")).map(line => "{numbers_in(line)}")
+    })
+
+    expect rings[0].size == 103 and rings[1] == rings[0][..5]
+    expect rings[2][..3] == rings[0][..3] and rings[2][3..].all(ring => not rings[0].has(ring))
+  })
+}
+
+// What a plain run reports for one ring, with an item for each algorithm that it ran.
+data PlainRun { numbers: Text, messages: List<Int>, retries: List<Int> }
+
+fn plain_run(numbers: Str, options: Str) -> PlainRun {
+  output = run_command("{numbers} {options} --brief").stdout
+  rows = output.lines()[5..].map(row => row.words().filter_map(word => word.to_int()))
+  PlainRun { numbers, messages: rows.map(row => row[1]), retries: rows.map(row => row[2]) }
+}
+
+fn mean_of(figures: [Int]) -> Text {
+  hundredths = 100 * figures.sum() / figures.size
+  tenths = hundredths / 10 + Int(hundredths % 10 >= 5)
+  "{tenths / 10}.{tenths % 10}"
+}
+
+// What should follow the table's headings, with one space between words.
+fn expected_lines(algorithms: [Algorithm], runs: [PlainRun], averaged: [PlainRun]) -> List<Text> {
+  var rows = List<Text>(), extremes = List<Text>()
+  for column, algorithm in algorithms {
+    best = runs.sorted_by(run => run.messages[column])[0]
+    worst = runs.sorted_by(run => -run.messages[column])[0]
+    extremes.push("{algorithm.title} fewest: {best.numbers}")
+    extremes.push("{algorithm.title} most: {worst.numbers}")
+
+    var mean = "-", rest = "- -"
+    if not averaged.is_empty() {
+      wins = averaged.count(run => run.messages.min() == run.messages[column])
+      mean = mean_of(averaged.map(run => run.messages[column]))
+      rest = "{wins} of {averaged.size} {mean_of(averaged.map(run => run.retries[column]))}"
+    }
+
+    rows.push("{algorithm.title} {best.messages[column]} {mean} {worst.messages[column]} {rest}")
+  }
+
+  listed = runs.map(run => {
+    costs = List.filled_by(algorithms.size, at => "{run.messages[at]}+{run.retries[at]}")
+    "ring {run.numbers}: {costs.join(" ")}"
+  })
+
+  rows + [""] + extremes + [""] + listed
+}
+
+// Sizes 5 to 8 have too many rings to run one by one here. test/survey.sh tries size 8.
+type QuickSize = Int where 1 <= it <= 4 or 9 <= it <= 12
+type FewSamples = Int where 0 <= it <= 4
+type Rate = Int where 0 <= it <= 50
+
+test "every figure comes from what plain runs of the rings report" (
+  size: QuickSize,
+  samples: FewSamples,
+  chosen: [Algorithm; 3],
+  loss: Rate,
+  repeat: Rate,
+  crash: Rate,
+  seed: Int,
+) with scenarios {
+  choices = chosen.map(algorithm => "-a {algorithm.name.replace("_", "-")}").join(" ")
+  options = "{choices} --loss {loss} --repeat {repeat} --crash {crash} --seed {seed}"
+  algorithms = Algorithm.all.filter(algorithm => chosen.is_empty() or chosen.has(algorithm))
+  with_tool(() => {
+    output = run_command("--survey {size} --samples {samples} --list {options}").stdout
+    runs = list_in(output).map(line => plain_run(numbers_in(line), options))
+    lines = output.lines().map(line => line.words().list().join(" "))
+    if size > 8 {
+      expect lines[3] == "== Size {size}: 3 fixed rings, {samples} shuffled =="
+      expect runs.size == 3 + samples
+    }
+
+    expect lines[5..] == expected_lines(algorithms, runs, runs[if size > 8 { 3 } else { 0 }..])
+  })
+}
+
+// Drops what follows each + of a listed ring, and the last column of a table's row.
+fn without_retries(line: Str) -> Text {
+  if line.starts_with("ring ") { return line.words().map(word => word.cut('+').0).join(" ") }
+  if line.contains(" of ") and line.contains(".") { line.cut_last(' ').0.trim_end() } else { line }
+}
+
+test "the rates change just the retries, and the line that states them" (
+  size: QuickSize,
+  samples: FewSamples,
+  loss: Rate,
+  repeat: Rate,
+  crash: Rate,
+  seed: Int,
+) with scenarios {
+  command = "--survey {size} --samples {samples} --list --seed {seed}"
+  with_tool(() => {
+    calm = run_command("{command} {no_faults}").stdout
+    stormy = run_command("{command} --loss {loss} --repeat {repeat} --crash {crash}").stdout
+    var expected = calm.lines().map(without_retries)
+    expected[1] = "Faults: loss {loss}%, repeat {repeat}%, crash {crash}%, seed {seed}"
+    expect stormy.lines().map(without_retries) == expected
   })
 }
