@@ -5,7 +5,7 @@ import ./cluster
 import ./faults { Faults, Percent }
 import ./report
 import ./ring { Number, Ring }
-import ./selection { Samples, Selection }
+import ./selection { Samples, Selection, SizeError }
 import ./survey { Survey }
 import ./survey_report
 import ./voter { Algorithm }
@@ -44,8 +44,19 @@ fn Options.chosen_algorithms(self) -> List<Algorithm> {
 }
 
 fn main() -> u8 {
-  options = cli.read<Options>("elect") catch e { return cli.report(e) }
+  options = cli.read<Options>("elect") catch e {
+    size = unreadable_size(e) else return cli.report(e)
+    return io.report(2, "elect: {SizeError.invalid(size)}")
+  }
+
   if options.survey { run_survey(options) } else { run_ring(options) }
+}
+
+// Finds a survey's size that isn't an Int, since cli's own message wouldn't say which one it is.
+fn unreadable_size(error: cli.Error) -> Text? {
+  arguments = Env.args()
+  if "{error.name}" != "NUMBER" or not arguments.any(word => word == "--survey") { return none }
+  "{arguments[try error.position]}"
 }
 
 fn run_ring(options: Options) -> u8 {

@@ -11,13 +11,13 @@ const max_exhaustive_size = 8
 pub type RingSize = Int where 1 <= it <= max_size
 pub type Samples = Int where 0 <= it <= 10_000
 
-pub type SizeError = missing | out_of_range(Int) | repeated(RingSize)
+pub type SizeError = missing | invalid(Text) | repeated(RingSize)
 
 SizeError is Shown {
   fn text(self) -> LogLine {
     match self {
       :missing => "--survey needs at least one ring size"
-      :out_of_range(size) => "a ring size must be 1 to {max_size}, not {size}"
+      :invalid(size) => "a ring size must be 1 to {max_size}, not {size}"
       :repeated(size) => "the size {size} is given twice"
     }
   }
@@ -27,7 +27,7 @@ pub fn sizes_of(numbers: [Int]) -> List<RingSize> {
   if numbers.is_empty() { fail SizeError.missing }
   var sizes = List<RingSize>()
   for number in numbers {
-    size = RingSize.of(number) else fail SizeError.out_of_range(number)
+    size = RingSize.of(number) else fail SizeError.invalid("{number}")
     if sizes.has(size) { fail SizeError.repeated(size) }
     sizes.push(size)
   }
