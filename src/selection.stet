@@ -1,7 +1,7 @@
 // The rings that a survey tries at one size. Each is made from its index when it's needed, since
 // keeping 10,000 large rings would take more memory than most elections do.
 import random
-import ./ring { Number, Ring }
+import ./ring { Number, Ring, are_distinct }
 
 pub const max_size = 1000
 
@@ -24,6 +24,12 @@ SizeError is Shown {
 }
 
 pub fn sizes_of(numbers: [Int]) -> List<RingSize> {
+  claim succeeds
+    == (numbers.size > 0 and are_distinct(numbers) and numbers.all(n => 1 <= n <= 1000))
+  claim if succeeds {
+    result.size == numbers.size and every at, size in result { size == numbers[at] }
+  }
+
   if numbers.is_empty() { fail SizeError.missing }
   var sizes = List<RingSize>()
   for number in numbers {
@@ -72,6 +78,8 @@ pub fn Selection.ring(self, index: Size) -> Ring {
 }
 
 fn factorial(count: Size) -> Size {
+  claim result >= 1
+
   if count == 0 { 1 } else { count * factorial(count - 1) }
 }
 

@@ -7,15 +7,25 @@ import ./trace { Totals }
 import ./voter { Algorithm }
 
 // All that's kept of an election, so that a survey holds just one trace at a time.
-pub data Cost { messages: Int, retries: Int }
+pub data Cost { messages: Size, retries: Size }
 
 pub type Survey {
   pub readonly selection: Selection,
   pub readonly algorithms: List<Algorithm>,
   pub readonly costs: List<List<Cost>>,  // a row for each ring, with a column for each algorithm
 }
+  claim @costs.size == @selection.count() and @costs.size >= 1
+  claim every row in @costs { row.size == @algorithms.size }
 
 pub fn Survey.new(selection: Selection, algorithms: [Algorithm], faults: Faults) -> Survey {
+  // Every ring is run by every algorithm, with the given rates and seed.
+  claim result.selection == selection and result.algorithms == algorithms
+  claim every index, row in result.costs {
+    every column, cost in row {
+      cost == cost_of(algorithms[column], selection.ring(index), faults, selection.seed)
+    }
+  }
+
   var costs = List<List<Cost>>()
   for index in 0..selection.count() {
     ring = selection.ring(index)
@@ -26,6 +36,11 @@ pub fn Survey.new(selection: Selection, algorithms: [Algorithm], faults: Faults)
 }
 
 fn cost_of(algorithm: Algorithm, ring: Ring, faults: Faults, seed: Int) -> Cost {
+  // These are the totals that a plain run reports.
+  spec events = cluster.elect(algorithm, ring, faults, seed).events
+  claim result.messages == events.count(event => event.action is :sends(_, _))
+  claim result.retries == events.count(event => event.action is :retries(_, _))
+
   totals = Totals.of(cluster.elect(algorithm, ring, faults, seed).events)
   Cost { messages: totals.messages, retries: totals.retries }
 }
@@ -34,11 +49,21 @@ fn cost_of(algorithm: Algorithm, ring: Ring, faults: Faults, seed: Int) -> Cost 
 pub data Extreme { messages: Int, index: Size }
 
 pub fn Survey.fewest(self, column: Size) -> Extreme {
+  require column < @algorithms.size
+  claim result.index < @costs.size and result.messages == @costs[result.index][column].messages
+  claim every row in @costs { row[column].messages >= result.messages }
+  claim every row in @costs[..result.index] { row[column].messages > result.messages }
+
   index = @costs.find_min_by(row => row[column].messages) else panic("every size has a ring")
   Extreme { messages: @costs[index][column].messages, index }
 }
 
 pub fn Survey.most(self, column: Size) -> Extreme {
+  require column < @algorithms.size
+  claim result.index < @costs.size and result.messages == @costs[result.index][column].messages
+  claim every row in @costs { row[column].messages <= result.messages }
+  claim every row in @costs[..result.index] { row[column].messages < result.messages }
+
   index = @costs.find_max_by(row => row[column].messages) else panic("every size has a ring")
   Extreme { messages: @costs[index][column].messages, index }
 }
@@ -49,6 +74,17 @@ pub data Averages { rings: Size, messages: Mean, retries: Mean, cheapest_on: Siz
 
 // These leave out the fixed rings. Returns none if there are no others.
 pub fn Survey.averages(self, column: Size) -> Averages? {
+  require column < @algorithms.size
+  spec covered = @costs[if @selection.size <= 8 { 0 } else { 3 }..]
+  claim (result is none) == (@selection.size > 8 and @selection.samples == 0)
+  claim if result is some(averages) {
+    averages.rings == covered.size
+      and is_mean(averages.messages, covered.sum(row => row[column].messages), covered.size)
+      and is_mean(averages.retries, covered.sum(row => row[column].retries), covered.size)
+      and averages.cheapest_on
+        == covered.count(row => row.all(other => row[column].messages <= other.messages))
+  }
+
   rows = @costs[@selection.fixed_count()..]
   if rows.is_empty() { return none }
   Averages {
@@ -59,6 +95,13 @@ pub fn Survey.averages(self, column: Size) -> Averages? {
   }
 }
 
-fn mean(total: Int, count: Size) -> Mean {
+// Whether the figure is the nearest tenth to total / count, or the higher of two that are as near.
+spec fn is_mean(figure: Mean, total: Int, count: Int) -> Bool {
+  -count < 2 * (figure.units * count - 10 * total) <= count
+}
+
+fn mean(total: Size, count: Size) -> Mean {
+  claim is_mean(result, total, count)
+
   Mean.from_ratio(total, count, :half_up) else panic("a mean is of some rings, and fits")
 }
