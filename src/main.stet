@@ -55,7 +55,9 @@ fn main() -> u8 {
 // Finds a survey's size that isn't an Int, since cli's own message wouldn't say which one it is.
 fn unreadable_size(error: cli.Error) -> Text? {
   arguments = Env.args()
-  if "{error.name}" != "NUMBER" or not arguments.any(word => word == "--survey") { return none }
+  options_end = arguments.find_where(word => word == "--") else arguments.size
+  is_survey = arguments[..options_end].any(word => word == "--survey")
+  if not is_survey or "{error.name}" != "NUMBER" { return none }
   "{arguments[try error.position]}"
 }
 
