@@ -3,7 +3,7 @@
 `elect` runs the Chang-Roberts, Hirschberg-Sinclair and Peterson elections on one ring of numbered
 nodes. The simulated links lose and repeat packets, and the nodes crash and resume from what they
 saved. It draws each candidate's reach in each phase, explains each elimination, and counts protocol
-messages apart from retries.
+messages apart from retries. A survey compares their costs over many rings.
 
 ## Running it
 
@@ -35,6 +35,46 @@ The report ends with a table of costs. Each count in it is of lines in `--trace`
 | ignored | Messages that came to a node that already had them | start with `ignored` |
 | crashes | Crashes of any node | start with `crash` |
 
+**Near 99% loss, a run can take gigabytes of memory.** An election keeps its whole trace, with every
+retry, even with `--brief` or in a survey. Chang-Roberts's worst case takes 150 MB on 1,000 nodes at
+the default rates, but with `--loss 99` it takes 1.3 GB on 64 nodes and 4.9 GB on 128.
+
+## Surveying many rings
+One ring says little about an algorithm. With `--survey`, the numbers are ring sizes, from 1 to 1000.
+
+    tmp/elect --survey 8 64 --brief
+
+    == Size 8: every ring, 5040 in all ==
+                         fewest  mean  most   cheapest on  mean retries
+    Chang-Roberts            23  29.7    44  5003 of 5040           7.3
+    Hirschberg-Sinclair      72  88.1    97     0 of 5040          35.1
+    Peterson                 32  48.1    64    42 of 5040          16.9
+
+    == Size 64: 3 fixed rings, 100 shuffled ==
+                         fewest    mean  most  cheapest on  mean retries
+    Chang-Roberts           191   366.3  2144   100 of 100         114.1
+    Hirschberg-Sinclair     632  1272.2  1390     0 of 100         444.1
+    Peterson                256   629.8   896     0 of 100         200.2
+
+Size n uses the numbers 1 to n, with n first. Up to size 8, a survey tries every such ring. Above 8, it
+tries a rising, a falling and an interleaved ring, and then `--samples` shuffled ones (100 by default).
+So **above size 8, a better or worse ring may exist** than any that it found.
+
+| Column | What it shows |
+|-|-|
+| fewest, most | The lowest and highest message totals, of all the rings tried |
+| mean, mean retries | The mean totals of messages and of retries |
+| cheapest on | The rings on which no other chosen algorithm takes fewer messages. A tie counts for each |
+
+The means and `cheapest on` leave out the three fixed rings, which would skew them.
+
+Without `--brief`, lines such as `Chang-Roberts most: 8 7 6 5 4 3 2 1` name the first ring that gives
+each extreme. Run that ring to see why. `--list` adds every ring tried, with each algorithm's messages
+and retries, as in `ring 3 1 2: 8+0 26+0 12+0`. `-a`, the rates and `--seed` work as in a plain run.
+
+A survey needs little more memory than its costliest election, which above size 8 is usually
+Chang-Roberts on the falling ring. At size 1000 and the default rates, 100 samples take several seconds.
+
 ## What's proved
 These hold for every ring, algorithm, seed and rate of faults. They're about elections that
 complete, and don't say that one will. The rules are numbered as in NOTES.md.
@@ -60,15 +100,20 @@ complete, and don't say that one will. The rules are numbered as in NOTES.md.
 - **Explanations name the right rivals (6).** Each elimination in the trace has an explanation in
   that phase, and no other elimination does. It blames at least one number, and only higher ones: the
   nodes that stopped the candidate, or candidates that were beside it.
+- **A survey's figures come from its elections (7).** Each cost is the total of `message` or `retry`
+  events in that ring's election, with the survey's rates and seed. `fewest` and `most` are the least and
+  greatest of those message totals, and each points to the first ring that gives it. The means, their
+  rounding and `cheapest on` are as described above. The sizes are accepted just when there's at least one,
+  and they're all different and in range. Choosing the rings and printing the figures are only tested.
 
-The proofs stop at the text of each heading, row, explanation and trace line. They cover the totals,
+The other proofs stop at the text of each heading, row, explanation and trace line. They cover the totals,
 rivals and leaders in that text, and not its other words or a drawing's marks.
 
 ## What's checked on every run
 An election is only reported if every node has learned the leader, and each algorithm refuses a
 message that isn't one of its own. Peterson's also refuses one that's out of order. Unless you give
 `--brief`, a candidate has to start a phase before it travels or is eliminated in it, and every row has
-to have an outcome. If one of these checks failed, the program would panic.
+to have an outcome. No ring in a survey has a number twice. If one of these checks failed, the program would panic.
 
 ## What's only tested
 - That the election is the one that the command line asks for, and that the report prints each of its
@@ -84,6 +129,13 @@ to have an outcome. If one of these checks failed, the program would panic.
   as its line says, and nothing is resent without a line.
 - That a node does nothing while it's down.
 - The other words of the explanations and the trace, and the table's other columns.
+- That a survey tries the right rings: each one once and in order, for every size up to 8, and above
+  that the fixed ones and even shuffles.
+- That a survey prints what plain runs of its rings report (7), and that the rates change only its retries
+  and the line that states them (9).
+- That up to size 8, no ring costs less than `fewest` or more than `most`, whatever its numbers (8). This
+  rests on a cost depending only on how the numbers compare, and not on which comes first. That's tried on
+  every order of up to six numbers, and on generated rings of up to eight.
 
 ## Where things are
 | In src/ | What it has |
@@ -94,6 +146,7 @@ to have an outcome. If one of these checks failed, the program would panic.
 | ring, cluster, agenda, faults | The simulation |
 | trace, phases | The record of an election, and what's worked out from it |
 | main, report, drawing, explanation, narration | The command and its output |
+| selection, survey, survey_report | A survey's rings, its figures and its output |
 | election | A completed election, and its claims. Start here to see what's proved |
 | seat, lineup | Why each decision is the right one for the ring. Start with seat.stet |
 | history, proofs/ | What only the proofs remember, and their invariants and lemmas |
