@@ -1,7 +1,9 @@
 # Notes
 
 ## Open questions about the spec
-None.
+- What should `--textbook --trace` show? The ticket doesn't say. An unchanged trace would have more
+  `message` lines than the total, against rule 3. So for now the announcement's lines start with
+  `announce` there, and not `message`. Nothing else in the trace changes.
 
 ## Rules that must always hold
 1. Every completed election has exactly one leader, and all the nodes know who it is.
@@ -12,11 +14,13 @@ None.
 5. Lost packets, repeats and crashes cost retries and time. They never change the leader, the
    eliminations or the number of protocol messages.
 6. Every candidate but the leader is eliminated once, by a higher number, and the report says which.
-7. Every figure in a survey comes from what plain runs of its rings report, with the same rates and
-   seed.
+7. Every figure in a survey comes from what plain runs of its rings report, with the same rates, seed
+   and way of counting.
 8. Up to size 8, no ring of that size, whatever its numbers, costs less than a survey's `fewest` or
    more than its `most`.
 9. The rates of faults change nothing in a survey but its retries and the line that states the rates.
+10. `--textbook` lowers an election's message total by exactly the number of nodes in its ring.
+11. `--textbook` changes no leader, no elimination and no count of retries.
 
 ## Other rules
 - A ring has one node or more. Its numbers are any integers, all different. A lone node elects itself.
@@ -24,8 +28,12 @@ None.
 - Every node is a candidate, and they all start at once. No node knows the ring's size.
 - In Peterson, a candidate is a number, and the node that it names leads. So all three algorithms
   elect the highest node.
-- The announcement takes one message for each node. It's in the message total, and is also shown by
-  itself.
+- The announcement takes one message for each node. It's shown by itself, and is in the message total
+  unless `--textbook` is given.
+- With `--textbook`, a report's third line is `Counting: the announcement is left out`, and the
+  announcement's own line ends with `, not counted`. It's left out of each `Total:` line, the `messages`
+  column, and a survey's `fewest`, `mean`, `most` and `--list`. Retries, acks and the other columns
+  still cover the whole run.
 - The nodes' disks are simulated. A crash is a node's and not the command's, and every crashed node
   comes back with its disk intact.
 - Phases count from 1, so a Hirschberg-Sinclair probe goes up to 2^(phase - 1) hops. Chang-Roberts
