@@ -77,7 +77,7 @@ fn expect_unharmed(algorithm: Algorithm, numbers: [Int], faults: Faults, seed: I
   expect_one_line_for_each_message(election)
   expect_arrivals_match_fates(election)
 
-  totals = Totals.of(election.events)
+  totals = Totals.of(election.events, :everything)
   expect totals.messages == model.message_total(algorithm, numbers)
   expect totals.announcements == numbers.size
   expect election.events.count(event => event.action is :receives(_)) == totals.messages
@@ -108,7 +108,8 @@ test "an election ends even at the highest rates" {
 test "a perfect network needs no retries, and one ack for each message" {
   algorithm = each(Algorithm.all)
   messages = model.message_total(algorithm, classroom)
-  expect Totals.of(elect(algorithm, Ring(classroom), Faults {}, each(0..5)).events) == Totals {
+  events = elect(algorithm, Ring(classroom), Faults {}, each(0..5)).events
+  expect Totals.of(events, :everything) == Totals {
     messages,
     announcements: 8,
     retries: 0,
@@ -121,13 +122,14 @@ test "a perfect network needs no retries, and one ack for each message" {
 }
 
 test "each lost packet costs one retry" {
-  totals = Totals.of(elect(each(Algorithm.all), Ring(classroom), Faults { loss: 30 }, 1).events)
+  events = elect(each(Algorithm.all), Ring(classroom), Faults { loss: 30 }, 1).events
+  totals = Totals.of(events, :everything)
   expect totals.lost > 0 and totals.retries == totals.lost
 }
 
 test "each repeated letter is ignored, and costs no retry" {
   events = elect(each(Algorithm.all), Ring(classroom), Faults { repeat: 50 }, 1).events
-  totals = Totals.of(events)
+  totals = Totals.of(events, :everything)
   expect totals.ignored > 0 and totals.retries == 0
   expect totals.ignored == events.count(event => event.action is :sends(_, :repeated))
 }

@@ -8,6 +8,7 @@ import ./ring { Number, Ring }
 import ./selection { Samples, Selection, SizeError }
 import ./survey { Survey }
 import ./survey_report
+import ./trace { Counting }
 import ./voter { Algorithm }
 
 const default_samples = 100
@@ -23,6 +24,7 @@ data Options {
   seed: Int = 1,  // the same seed gives the same faults and shuffles
   brief: Bool,  // leave out the drawings and explanations, or a survey's best and worst rings
   trace: Bool,  // also list every packet, decision and crash
+  textbook: Bool,  // leave the leader's announcement out of the message totals, as a textbook does
   survey: Bool,  // try many rings of each size that's given (1 to 1000)
   samples: Samples?,  // how many shuffled rings a survey tries above size 8 (100 by default)
   list: Bool,  // also list every ring of a survey, with its messages+retries
@@ -38,6 +40,10 @@ Options is cli.Cli {
 }
 
 fn Options.faults(self) -> Faults { Faults { loss: @loss, repeat: @repeat, crash: @crash } }
+
+fn Options.counting(self) -> Counting {
+  if @textbook { :textbook } else { :everything }
+}
 
 fn Options.chosen_algorithms(self) -> List<Algorithm> {
   Algorithm.all.filter(algorithm => @algorithms.is_empty() or @algorithms.has(algorithm))
@@ -65,15 +71,15 @@ fn run_ring(options: Options) -> u8 {
   if options.samples is not none { return io.report(2, "elect: --samples needs --survey") }
   if options.list { return io.report(2, "elect: --list needs --survey") }
   ring = Ring(options.numbers) catch e { return io.report(2, "elect: {e}") }
-  report.print_setup(ring, options.faults(), options.seed)
+  report.print_setup(ring, options.faults(), options.seed, options.counting())
   if not options.brief { report.print_legend() }
 
   var costs = List<List<Text>>()
   for algorithm in options.chosen_algorithms() {
     election = cluster.elect(algorithm, ring, options.faults(), options.seed)
-    if not options.brief { report.print_phases(election) }
-    if options.trace { report.print_trace(election) }
-    costs.push(report.cost_row(election))
+    if not options.brief { report.print_phases(election, options.counting()) }
+    if options.trace { report.print_trace(election, options.counting()) }
+    costs.push(report.cost_row(election, options.counting()))
   }
 
   report.print_costs(costs)

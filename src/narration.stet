@@ -3,12 +3,12 @@ import ./faults { Crash, Fate }
 import ./node { Letter, Packet }
 import ./protocol { Decision, Message }
 import ./ring { Direction, Ring }
-import ./trace { Action, Event }
+import ./trace { Action, Counting, Event }
 
 // A line starts with its kind, so that a reader can count the lines behind each total.
-pub fn line(ring: Ring, event: Event) -> Text {
+pub fn line(ring: Ring, event: Event, counting: Counting) -> Text {
   // The lines that read as messages and as retries are just the events that Totals counts as such.
-  claim result.starts_with("message ") == (event.action is :sends(_, _))
+  claim result.starts_with("message ") == event.is_in_total(counting)
   claim result.starts_with("retry ") == (event.action is :retries(_, _))
 
   // An elimination's line names the number that's higher than the candidate.
@@ -26,9 +26,10 @@ pub fn line(ring: Ring, event: Event) -> Text {
     result.ends_with(" that {leader} is the leader")
   }
 
+  kind = if counting.leaves_out(event.action) { "announce" } else { label(event.action) }
   time = "t={event.tick}".pad_end(6)
   node = ring.numbers[event.position]
-  "{label(event.action)} {time} node {node} {describe(ring, event.position, event.action)}"
+  "{kind} {time} node {node} {describe(ring, event.position, event.action)}"
 }
 
 table label(action: Action) -> Str {

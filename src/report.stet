@@ -7,11 +7,12 @@ import ./faults { Faults }
 import ./narration
 import ./phases
 import ./ring { Ring }
-import ./trace { Totals, messages_in }
+import ./trace { Counting, Totals, messages_in }
 
-pub fn print_setup(ring: Ring, faults: Faults, seed: Int) {
+pub fn print_setup(ring: Ring, faults: Faults, seed: Int, counting: Counting) {
   Console.print("Ring, clockwise: {spaced(ring.numbers)}")
   print_faults(faults, seed)
+  print_counting(counting)
 }
 
 // Writes the numbers as a command line takes them.
@@ -23,9 +24,13 @@ pub fn print_faults(faults: Faults, seed: Int) {
   )
 }
 
+pub fn print_counting(counting: Counting) {
+  if counting == :textbook { Console.print("Counting: the announcement is left out") }
+}
+
 pub fn print_legend() { Console.print("\n{drawing.legend}") }
 
-pub fn print_phases(election: Election) {
+pub fn print_phases(election: Election, counting: Counting) {
   // Each phase's heading is given that phase's own campaigns to add up.
   claim before explanation.phase_heading(_, phase, campaigns) {
     campaigns.sum(campaign => campaign.messages) == messages_in(election.events, phase)
@@ -44,30 +49,33 @@ pub fn print_phases(election: Election) {
     }
   }
 
-  print_result(election)
+  print_result(election, counting)
 }
 
-fn print_result(election: Election) {
-  totals = Totals.of(election.events)
+fn print_result(election: Election, counting: Counting) {
+  totals = Totals.of(election.events, counting)
   informed = election.leaders.count(leader => leader == election.leader())
   nodes = election.ring.size().with_noun("node", "nodes")
   retries = totals.retries.with_noun("retry", "retries")
-  Console.print("\nAnnouncement: {totals.announcements.with_noun("message", "messages")}")
+  remark = if counting == :textbook { ", not counted" } else { "" }
+  Console.print("\nAnnouncement: {totals.announcements.with_noun("message", "messages")}{remark}")
   Console.print("Leader: node {election.leader()}, known to {informed} of {nodes}")
   Console.print("Total: {totals.messages.with_noun("message", "messages")}, plus {retries}")
 }
 
-pub fn print_trace(election: Election) {
+pub fn print_trace(election: Election, counting: Counting) {
   print_heading("{election.algorithm.title}: trace")
-  for event in election.events { Console.print(narration.line(election.ring, event)) }
+  for event in election.events {
+    Console.print(narration.line(election.ring, event, counting))
+  }
 }
 
 const cost_headings: List<Text> = [
   "", "leader", "messages", "retries", "acks", "lost", "repeated", "ignored", "crashes",
 ]
 
-pub fn cost_row(election: Election) -> List<Text> {
-  totals = Totals.of(election.events)
+pub fn cost_row(election: Election, counting: Counting) -> List<Text> {
+  totals = Totals.of(election.events, counting)
   figures = [
     election.leader(),
     totals.messages,

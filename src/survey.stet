@@ -41,7 +41,7 @@ fn cost_of(algorithm: Algorithm, ring: Ring, faults: Faults, seed: Int) -> Cost 
   claim result.messages == events.count(event => event.action is :sends(_, _))
   claim result.retries == events.count(event => event.action is :retries(_, _))
 
-  totals = Totals.of(cluster.elect(algorithm, ring, faults, seed).events)
+  totals = Totals.of(cluster.elect(algorithm, ring, faults, seed).events, :everything)
   Cost { messages: totals.messages, retries: totals.retries }
 }
 

@@ -69,9 +69,24 @@ pub proof fn losses_are_upheld(events: [Event], algorithm: Algorithm, ring: Ring
   }
 }
 
+// Which messages go into an election's total. A textbook leaves out the announcement.
+pub type Counting = everything | textbook
+
+pub fn Counting.leaves_out(self, action: Action) -> Bool {
+  self == :textbook and action.is_announcement()
+}
+
+// Whether the event is one of the messages in the total. A textbook has just those of the phases.
+pub spec fn Event.is_in_total(self, counting: Counting) -> Bool {
+  match counting {
+    :everything => @action is :sends(_, _)
+    :textbook => @charged_to() is not none
+  }
+}
+
 pub data Totals {
   messages: Int,
-  announcements: Int,  // These are among the messages.
+  announcements: Int,  // These are among the messages, unless they're left out.
   retries: Int,
   acks: Int,
   lost: Int,
@@ -80,17 +95,19 @@ pub data Totals {
   crashes: Int,
 }
 
-pub fn Totals.of(events: [Event]) -> Totals {
+pub fn Totals.of(events: [Event], counting: Counting) -> Totals {
   // Messages and retries are counted apart, each once for every event of its kind.
-  claim result.messages == events.count(event => event.action is :sends(_, _))
+  claim result.messages == events.count(event => event.is_in_total(counting))
   claim result.retries == events.count(event => event.action is :retries(_, _))
 
   // The announcement's total is of the messages that are in no phase's.
-  claim result.messages
+  claim events.count(event => event.action is :sends(_, _))
     == result.announcements + events.count(event => event.charged_to() is not none)
 
   Totals {
-    messages: events.count(event => event.action is :sends(_, _)),
+    messages: events.count(
+      event => event.action is :sends(_, _) and not counting.leaves_out(event.action)
+    ),
     announcements: events.count(event => event.action.is_announcement()),
     retries: events.count(event => event.action is :retries(_, _)),
     acks: events.count(event => event.action is :acknowledges(_, _)),

@@ -8,6 +8,8 @@ leaders_and_messages() { tail -n 3 | awk '{ printf "%s %s, ", $2, $3 }'; }
 # This is Chang-Roberts's worst case: n(n + 1) / 2 messages, and n for the announcement.
 "$PROGRAM" $(seq 1000 -1 1) --brief > falling
 test "$(leaders_and_messages < falling)" = '1000 501500, 1000 10088, 1000 4000, '
+"$PROGRAM" $(seq 1000 -1 1) --brief --textbook > textbook
+test "$(leaders_and_messages < textbook)" = '1000 500500, 1000 9088, 1000 3000, '
 
 # Heavy faults change none of the drawings or explanations, and the trace still has every message.
 ring=$(seq 1 300 | awk '{ print $1 * 113 % 307 }')

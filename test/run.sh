@@ -4,6 +4,7 @@ set -eu
 
 "$PROGRAM" 3 1 2 | grep -qx 'Ring, clockwise: 3 1 2'
 "$PROGRAM" --help | grep -q usage
+"$PROGRAM" --help | grep -q -- '--textbook .*announcement'
 
 code=0
 "$PROGRAM" 3 1 3 2> err || code=$?
