@@ -92,10 +92,10 @@ fn run_survey(options: Options) -> u8 {
   }
 
   sizes = selection.sizes_of(options.numbers) catch e { return io.report(2, "elect: {e}") }
-  survey_report.print_setup(options.numbers, options.faults(), options.seed)
+  survey_report.print_setup(options.numbers, options.faults(), options.seed, options.counting())
   for size in sizes {
     rings = Selection { size, samples: options.samples else default_samples, seed: options.seed }
-    results = Survey(rings, options.chosen_algorithms(), options.faults())
+    results = Survey(rings, options.chosen_algorithms(), options.faults(), options.counting())
     survey_report.print_summary(results)
     if not options.brief { survey_report.print_extremes(results) }
     if options.list { survey_report.print_list(results) }

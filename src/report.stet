@@ -11,20 +11,17 @@ import ./trace { Counting, Totals, messages_in }
 
 pub fn print_setup(ring: Ring, faults: Faults, seed: Int, counting: Counting) {
   Console.print("Ring, clockwise: {spaced(ring.numbers)}")
-  print_faults(faults, seed)
-  print_counting(counting)
+  print_conditions(faults, seed, counting)
 }
 
 // Writes the numbers as a command line takes them.
 pub fn spaced(numbers: [Int]) -> Text { numbers.map(number => "{number}").join(" ") }
 
-pub fn print_faults(faults: Faults, seed: Int) {
+pub fn print_conditions(faults: Faults, seed: Int, counting: Counting) {
   Console.print(
     "Faults: loss {faults.loss}%, repeat {faults.repeat}%, crash {faults.crash}%, seed {seed}"
   )
-}
 
-pub fn print_counting(counting: Counting) {
   if counting == :textbook { Console.print("Counting: the announcement is left out") }
 }
 

@@ -3,7 +3,7 @@ import ./cluster
 import ./faults { Faults }
 import ./ring { Ring }
 import ./selection { Selection }
-import ./trace { Totals }
+import ./trace { Counting, Totals }
 import ./voter { Algorithm }
 
 // All that's kept of an election, so that a survey holds just one trace at a time.
@@ -17,31 +17,44 @@ pub type Survey {
   claim @costs.size == @selection.count() and @costs.size >= 1
   claim every row in @costs { row.size == @algorithms.size }
 
-pub fn Survey.new(selection: Selection, algorithms: [Algorithm], faults: Faults) -> Survey {
-  // Every ring is run by every algorithm, with the given rates and seed.
+pub fn Survey.new(
+  selection: Selection,
+  algorithms: [Algorithm],
+  faults: Faults,
+  counting: Counting,
+) -> Survey {
+  // Every ring is run by every algorithm, with the given rates, seed and way of counting.
   claim result.selection == selection and result.algorithms == algorithms
   claim every index, row in result.costs {
     every column, cost in row {
-      cost == cost_of(algorithms[column], selection.ring(index), faults, selection.seed)
+      cost == cost_of(algorithms[column], selection.ring(index), faults, selection.seed, counting)
     }
   }
 
   var costs = List<List<Cost>>()
   for index in 0..selection.count() {
     ring = selection.ring(index)
-    costs.push(algorithms.map(algorithm => cost_of(algorithm, ring, faults, selection.seed)))
+    costs.push(
+      algorithms.map(algorithm => cost_of(algorithm, ring, faults, selection.seed, counting))
+    )
   }
 
   Survey { selection, algorithms, costs }
 }
 
-fn cost_of(algorithm: Algorithm, ring: Ring, faults: Faults, seed: Int) -> Cost {
+fn cost_of(
+  algorithm: Algorithm,
+  ring: Ring,
+  faults: Faults,
+  seed: Int,
+  counting: Counting,
+) -> Cost {
   // These are the totals that a plain run reports.
   spec events = cluster.elect(algorithm, ring, faults, seed).events
-  claim result.messages == events.count(event => event.action is :sends(_, _))
+  claim result.messages == events.count(event => event.is_in_total(counting))
   claim result.retries == events.count(event => event.action is :retries(_, _))
 
-  totals = Totals.of(cluster.elect(algorithm, ring, faults, seed).events, :everything)
+  totals = Totals.of(cluster.elect(algorithm, ring, faults, seed).events, counting)
   Cost { messages: totals.messages, retries: totals.retries }
 }
 

@@ -2,7 +2,7 @@ import ./model
 import ./selection { RingSize }
 
 fn survey_of(size: RingSize, faults: Faults = Faults {}) -> Survey {
-  Survey(Selection { size, samples: 6, seed: 1 }, Algorithm.all, faults)
+  Survey(Selection { size, samples: 6, seed: 1 }, Algorithm.all, faults, :everything)
 }
 
 // A survey of two algorithms with made-up totals, and one retry for every ten messages.
@@ -52,8 +52,9 @@ test "the extremes are those of all orders of the numbers, whichever comes first
   size = each(1..=6)
   survey = survey_of(size)
   for column, algorithm in Algorithm.all {
-    totals = model.arrangements(size)
-      .map(numbers => { cost_of(algorithm, Ring(numbers), Faults {}, 2).messages })
+    totals = model.arrangements(size).map(numbers => {
+      cost_of(algorithm, Ring(numbers), Faults {}, 2, :everything).messages
+    })
 
     expect totals.min() == survey.fewest(column).messages
     expect totals.max() == survey.most(column).messages
@@ -68,12 +69,13 @@ test "a ring of any numbers costs what its ranks do, when they're turned to put 
   drawn: [Int; 8],
   rate: Rate,
   seed: Int,
+  counting: Counting,
 ) {
   numbers = Set.of(drawn).keys()
   ranks = numbers.map(number => numbers.count(other => other <= number))
   highest = ranks.find(numbers.size) else panic("one number is the highest")
   surveyed = Ring(ranks[highest..] + ranks[..highest])
   faults = Faults { loss: rate, repeat: rate, crash: rate }
-  expect cost_of(algorithm, Ring(numbers), faults, seed).messages
-    == cost_of(algorithm, surveyed, Faults {}, 1).messages
+  expect cost_of(algorithm, Ring(numbers), faults, seed, counting).messages
+    == cost_of(algorithm, surveyed, Faults {}, 1, counting).messages
 }

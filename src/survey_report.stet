@@ -3,10 +3,11 @@ import ./faults { Faults }
 import ./report { spaced }
 import ./selection { Selection }
 import ./survey { Survey }
+import ./trace { Counting }
 
-pub fn print_setup(sizes: [Int], faults: Faults, seed: Int) {
+pub fn print_setup(sizes: [Int], faults: Faults, seed: Int, counting: Counting) {
   Console.print("Survey of messages, sizes: {spaced(sizes)}")
-  report.print_faults(faults, seed)
+  report.print_conditions(faults, seed, counting)
 }
 
 const headings: List<Text> = ["", "fewest", "mean", "most", "cheapest on", "mean retries"]

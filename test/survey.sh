@@ -29,3 +29,12 @@ grep '^ring ' stormy | awk 'NR % 500 == 1' | while IFS=: read -r ring listed; do
   "$PROGRAM" ${ring#ring } --brief --loss 30 --repeat 30 --crash 20 > plain
   test "$(tail -n 3 plain | awk '{ printf " %s+%s", $3, $4 }')" = "$listed"
 done
+
+# --textbook takes each listed ring's size off its totals, and changes no retry and no named ring.
+"$PROGRAM" --survey 8 9 --samples 10000 --list --loss 30 --repeat 30 --crash 20 --textbook > textbook
+grep '^ring ' stormy | awk '{
+  for (at = NF - 2; at <= NF; at++) { split($at, cost, "+"); $at = cost[1] - (NF - 4) "+" cost[2] }
+  print
+}' > lowered
+grep '^ring ' textbook | diff lowered -
+test "$(grep -E ' (fewest|most): ' textbook)" = "$(grep -E ' (fewest|most): ' stormy)"
