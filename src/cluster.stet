@@ -8,7 +8,8 @@ import ./protocol { Decision }
 import ./ring { Number, Ring }
 import ./seat { Seat, highest }
 import ./trace {
-  Action, Event, adds_decisions, adds_sends, times_decided, times_decided_at, times_sent,
+  Action, Event, Totals, adds_decisions, adds_sends, announcements_before, times_decided,
+  times_decided_at, times_sent,
 }
 import ./voter { Algorithm }
 
@@ -79,7 +80,7 @@ pub fn elect(algorithm: Algorithm, ring: Ring, faults: Faults, seed: Int) -> Ele
   var leaders = List<Number>()
   for position, machine in cluster.machines {
     invariant leaders.size == position and every leader in leaders { leader == highest(ring) }
-    invariant every earlier in cluster.machines[..position] { earlier.saved is not none }
+    invariant every earlier in cluster.machines[..position] { earlier.knows_the_leader() }
 
     prove machine.saved is none or machine.node().is_justified(cluster.seat(position))
     leaders.push(machine.node().voter.leader else panic("the election has stalled"))
@@ -101,6 +102,7 @@ pub fn elect(algorithm: Algorithm, ring: Ring, faults: Faults, seed: Int) -> Ele
     has_started(cluster, position)
   }
 
+  proof all_announce_once(cluster)
   proof trace.losses_are_upheld(cluster.events, algorithm, ring)
 
   prove every position, machine in cluster.machines { machine.is_at_rest() } by {

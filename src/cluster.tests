@@ -1,7 +1,6 @@
 import ./faults { Percent }
 import ./model
 import ./ring { Direction }
-import ./trace { Totals }
 
 // The rates stop short of 99 only to save time. A test below has the highest ones.
 type Rate = Int where 0 <= it <= 70

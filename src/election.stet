@@ -19,6 +19,8 @@ pub type Election {
   // Each message that a node saved has exactly one `message` line, and no other letter has any.
   // The same goes for decisions.
   claim shows_what_is_saved(@events, @machines)
+  // The announcement takes one message for each node.
+  claim @events.count(event => event.action.is_announcement()) == @ring.size()
   // No candidate starts a phase twice, and no probe is stopped or candidate rejected twice.
   claim every decision: Decision {
     if decision.subject() is not none { times_decided(@events, decision) <= 1 }
@@ -41,6 +43,14 @@ pub type Election {
   }
 
 pub fn Election.leader(self) -> Number { @leaders[0] }
+
+// Counting as a textbook does takes one message for each node off the total, and changes no other.
+pub proof fn Election.textbook_leaves_out_one_lap(self) {
+  spec usual = Totals.of(@events, :everything)
+  spec textbook = Totals.of(@events, :textbook)
+  claim textbook.messages == usual.messages - @ring.size()
+  claim Totals { ..textbook, messages: usual.messages } == usual
+}
 
 spec fn shows_what_is_saved(events: [Event], machines: [Machine]) -> Bool {
   every position: Size {

@@ -138,12 +138,9 @@ pub spec fn Reaction.is_justified(self, seat: Seat) -> Bool {
 // deeds that it can't have done yet.
 pub spec type Deed = sends(Send) | decides(Decision)
 
-// Announcements are left out, since hearing one again does nothing.
-pub spec fn Send.is_counted(self) -> Bool { @message is not :announcement(_) }
-
 pub spec fn Reaction.times(self, deed: Deed) -> Int {
   match deed {
-    :sends(send) => if send.is_counted() { @sends.count_of(send) } else { 0 }
+    :sends(send) => @sends.count_of(send)
     :decides(decision) => Int(@decision == decision)
   }
 }

@@ -118,7 +118,7 @@ pub fn Totals.of(events: [Event], counting: Counting) -> Totals {
   }
 }
 
-fn Action.is_announcement(self) -> Bool {
+pub fn Action.is_announcement(self) -> Bool {
   self is :sends(letter, _) and letter.message is :announcement(_)
 }
 
@@ -135,6 +135,11 @@ pub spec fn times_sent(events: [Event], position: Size, letter: Letter) -> Int {
   events.count(event => {
     event.position == position and event.action is :sends(sent, _) and sent == letter
   })
+}
+
+// How many announcements the trace shows from the nodes before `end`.
+pub spec fn announcements_before(events: [Event], end: Int) -> Int {
+  events.count(event => event.position < end and event.action.is_announcement())
 }
 
 // How many `message` lines the trace has for one candidate in one phase.

@@ -40,6 +40,7 @@ pub spec fn Voter.is_justified(self, seat: Seat) -> Bool {
 // Whether the voter may have done the deed already. See Deed in protocol.stet.
 pub spec fn Voter.may_have_done(self, seat: Seat, deed: Deed) -> Bool {
   if deed is :decides(:learns(_)) { return @leader is not none }
+  if deed is :sends(send) and send.message is :announcement(_) { return @has_announced(send) }
   match @progress {
     :chang_roberts => chang_roberts.may_have_done(@number, @heard.list(), deed)
     :hirschberg_sinclair(candidacy) => candidacy.may_have_done(seat, @heard.list(), deed)
@@ -47,10 +48,13 @@ pub spec fn Voter.may_have_done(self, seat: Seat, deed: Deed) -> Bool {
   }
 }
 
-// Whether the message is as good as new to the voter, which is what its links have to see to.
-pub spec fn Voter.is_ready_for(self, send: Send) -> Bool {
-  not send.is_counted() or not @heard.list().has(send)
+// A voter sends one announcement, as soon as it knows the leader.
+pub spec fn Voter.has_announced(self, send: Send) -> Bool {
+  send.direction == :clockwise and send.message is :announcement(leader) and @leader == leader
 }
+
+// Whether the message is new to the voter, which is what its links have to see to.
+pub spec fn Voter.is_ready_for(self, send: Send) -> Bool { not @heard.list().has(send) }
 
 pub fn Voter.start(algorithm: Algorithm, number: Number) -> (Voter, Reaction) {
   claim every seat: Seat {
@@ -59,6 +63,7 @@ pub fn Voter.start(algorithm: Algorithm, number: Number) -> (Voter, Reaction) {
     }
   }
 
+  claim result.0.leader is none
   claim result.0.heard.list().is_empty() and result.1.decision == :runs(number, 1)
   claim every seat: Seat {
     every deed: Deed {
@@ -103,6 +108,13 @@ pub fn Voter.receive(edit self, direction: Direction, message: Message) -> React
     }
   }
 
+  // It announces the leader as soon as it knows.
+  claim every send: Send {
+    if @has_announced(send) {
+      (old self).has_announced(send) or result.sends.count_of(send) >= 1
+    }
+  }
+
   @heard.add(Send { direction, message })
   if message is :announcement(leader) { return @hear_announcement(leader) }
   var reaction = match edit @progress {
@@ -111,7 +123,8 @@ pub fn Voter.receive(edit self, direction: Direction, message: Message) -> React
     :peterson(role) => role.receive(message)
   }
 
-  if reaction.decision is some(:wins(leader)) {
+  // Like any other node, the one that sees the win announces only what's news to it.
+  if reaction.decision is some(:wins(leader)) and @leader is none {
     @leader = leader
     reaction.sends.push(Send { direction: :clockwise, message: :announcement(leader) })
   }

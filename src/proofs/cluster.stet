@@ -135,3 +135,49 @@ proof fn is_heard(cluster: Cluster, position: Size, letter: Letter) {
     receiver.has_heard_all_from(cluster.seat(next), sender, letter)
   }
 }
+
+spec fn Machine.knows_the_leader(self) -> Bool {
+  @saved is some(node) and node.voter.leader is not none
+}
+
+proof fn all_announce_once(cluster: Cluster) {
+  require cluster.is_between_steps()
+  require every machine in cluster.machines { machine.knows_the_leader() }
+  claim cluster.events.count(event => event.action.is_announcement()) == cluster.ring.size()
+
+  each_announces_once(cluster, cluster.ring.size())
+  prove every event in cluster.events {
+    if event.action is :sends(_, _) { event.position < cluster.ring.size() }
+  } by {
+    if event.action is :sends(letter, _) {
+      prove times_sent(cluster.events, event.position, letter) >= 1
+    }
+  }
+}
+
+// Of each node's letters, just one is an announcement, and it has one line in the trace.
+proof fn each_announces_once(cluster: Cluster, end: Size) {
+  require cluster.is_between_steps() and end <= cluster.ring.size()
+  require every machine in cluster.machines { machine.knows_the_leader() }
+  decreases end
+  claim announcements_before(cluster.events, end) == end
+
+  if end > 0 and cluster.saved_at(end - 1) is some(node) {
+    each_announces_once(cluster, end - 1)
+    node.announces_once(cluster.seat(end - 1))
+    if node.announcement() is some(own) {
+      prove every event in cluster.events {
+        if event.position == end - 1 and event.action is :sends(letter, _) {
+          node.has_posted(letter)
+        }
+      } by {
+        if event.action is :sends(letter, _) {
+          prove times_sent(cluster.events, event.position, letter) >= 1
+        }
+      }
+
+      prove announcements_before(cluster.events, end)
+        == announcements_before(cluster.events, end - 1) + times_sent(cluster.events, end - 1, own)
+    }
+  }
+}

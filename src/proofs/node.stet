@@ -10,14 +10,18 @@ pub spec fn Node.does_nothing_twice(self, seat: Seat) -> Bool {
   @keeps_to_its_voter(seat) and every send: Send { @times_heard(send) == @times_delivered(send) }
 }
 
-// Each deed is done once at most, and only if the voter says that it may have been.
+// Each deed is done once at most, and only if the voter says that it may have been. If the voter
+// knows the leader, its announcement has been posted.
 spec fn Node.keeps_to_its_voter(self, seat: Seat) -> Bool {
-  every deed: Deed { @times_done(deed) <= Int(@voter.may_have_done(seat, deed)) }
+  (every deed: Deed { @times_done(deed) <= Int(@voter.may_have_done(seat, deed)) })
+    and every send: Send {
+      if @voter.has_announced(send) { @times_done(:sends(send)) >= 1 }
+    }
 }
 
 pub spec fn Node.hears_nothing_twice(self, direction: Direction) -> Bool {
   every send: Send {
-    if send.direction == direction and send.is_counted() { @times_delivered(send) <= 1 }
+    if send.direction == direction { @times_delivered(send) <= 1 }
   }
 }
 
@@ -33,7 +37,7 @@ spec fn Node.times_heard(self, send: Send) -> Int { @voter.heard.list().count_of
 
 spec fn Node.times_done(self, deed: Deed) -> Int {
   match deed {
-    :sends(send) => if send.is_counted() { @times_posted(send) } else { 0 }
+    :sends(send) => @times_posted(send)
     :decides(decision) => @decisions().count_of(decision)
   }
 }
@@ -43,6 +47,30 @@ pub proof fn Node.decides_once(self, seat: Seat, decision: Decision) {
   claim @decisions().count_of(decision) <= 1
 
   prove @times_done(:decides(decision)) <= 1
+}
+
+// The letter in which the node has announced the leader, if it has.
+pub spec fn Node.announcement(self) -> Letter? {
+  message = Message.announcement(try @voter.leader)
+  Letter {
+    direction: :clockwise,
+    serial: try @clockwise.outbox.history.list().find(message),
+    message,
+  }
+}
+
+pub proof fn Node.announces_once(self, seat: Seat) {
+  require @does_nothing_twice(seat) and @voter.leader is not none
+  claim @announcement() is not none
+  claim every letter: Letter {
+    (letter.message is :announcement(_) and @has_posted(letter)) == (@announcement() == letter)
+  } by {
+    prove @times_done(:sends(Send { direction: letter.direction, message: letter.message })) <= 1
+  }
+
+  if @voter.leader is some(leader) {
+    prove @voter.has_announced(Send { direction: :clockwise, message: :announcement(leader) })
+  }
 }
 
 // What an inbox has delivered is the start of what the neighbor's outbox has posted.
