@@ -170,10 +170,6 @@ proof fn each_announces_once(cluster: Cluster, end: Size) {
         if event.position == end - 1 and event.action is :sends(letter, _) {
           node.has_posted(letter)
         }
-      } by {
-        if event.action is :sends(letter, _) {
-          prove times_sent(cluster.events, event.position, letter) >= 1
-        }
       }
 
       prove announcements_before(cluster.events, end)

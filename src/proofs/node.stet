@@ -89,6 +89,8 @@ pub proof fn Node.hears_no_more_than(self, sender: Node, seat: Seat, direction: 
   }
 
   prove delivered.is_prefix_of(posted)
+
+  // And the neighbor posts nothing twice.
   prove every send: Send { sender.times_done(:sends(send)) <= 1 }
 }
 
