@@ -28,7 +28,7 @@ The report ends with a table of costs. Each count in it is of lines in `--trace`
 
 | Column | What it counts | Its lines |
 |-|-|-|
-| messages | Protocol messages, once for each hop, including the announcement | start with `message` |
+| messages | Protocol messages, once for each hop, including the announcement unless you give `--textbook` | start with `message` |
 | retries | Messages that were sent again, after a timeout or a restart | start with `retry` |
 | acks | Acknowledgments | start with `ack` |
 | lost, repeated | Packets of any of those kinds that the network lost or repeated | end with `[lost]`, `[repeated]` |
@@ -75,6 +75,28 @@ and retries, as in `ring 3 1 2: 8+0 26+0 12+0`. `-a`, the rates and `--seed` wor
 A survey needs little more memory than its costliest election, which above size 8 is usually
 Chang-Roberts on the falling ring. At size 1000 and the default rates, 100 samples take several seconds.
 
+## Counting as a textbook does
+Every election ends with a lap that announces the leader, which takes one message for each node. We count
+that lap, and textbooks usually don't. `--textbook` leaves it out of the message totals, in a plain run or
+a survey. For Chang-Roberts on eight nodes, that gives the book's 15 messages at best, 21.7 on average and
+36 at worst, in place of 23, 29.7 and 44.
+
+    tmp/elect --survey 8 --brief --textbook
+
+    Survey of messages, sizes: 8
+    Faults: loss 10%, repeat 10%, crash 2%, seed 1
+    Counting: the announcement is left out
+
+    == Size 8: every ring, 5040 in all ==
+                         fewest  mean  most   cheapest on  mean retries
+    Chang-Roberts            15  21.7    36  5003 of 5040           7.3
+    Hirschberg-Sinclair      64  80.1    89     0 of 5040          35.1
+    Peterson                 24  40.1    56    42 of 5040          16.9
+
+The announcement is still sent, and a plain run shows it as in `Announcement: 8 messages, not counted`.
+Retries, acks and the other columns measure the network, so they still cover the whole run. In `--trace`,
+the announcement's messages start with `announce`, so the `message` lines still add up to the total.
+
 ## What's proved
 These hold for every ring, algorithm, seed and rate of faults. They're about elections that
 complete, and don't say that one will. The rules are numbered as in NOTES.md.
@@ -85,11 +107,12 @@ complete, and don't say that one will. The rules are numbered as in NOTES.md.
   leads to no decision and no new message. A node never forgets having received one, even in a crash.
   An ack never affects the election. In the whole trace, every node starts phase 1, no candidate starts
   a phase twice, no probe or nomination is stopped twice, and no candidate is rejected twice.
-- **Totals match the trace (3).** Each message that a node saves has exactly one `message` line, even
-  if a crash holds it up, and there are no others. The totals of messages and of retries count just the
-  events that the trace words as `message` and `retry` lines. The total in a phase's heading counts just
-  that phase's messages, and the one in a drawn row just that candidate's in that phase. The
-  announcement's total counts the rest.
+- **Totals match the trace (3).** Each message that a node saves has exactly one line for its first
+  try, even if a crash holds it up, and there are no others. The totals of messages and of retries count
+  just the events that the trace words as `message` and `retry` lines. The total in a phase's heading counts
+  just that phase's messages, and the one in a drawn row just that candidate's in that phase. The
+  announcement's total counts the rest. With `--textbook`, that rest is neither in the total nor worded
+  as `message` lines.
 - **Nodes save before they send, and lose nothing (4).** A message leaves only if the node has saved
   it, and an ack only if the node has saved that the message came. A node restarts with what it saved,
   and the trace shows it resending every message that has no ack yet. When a run ends, every node is
@@ -101,10 +124,14 @@ complete, and don't say that one will. The rules are numbered as in NOTES.md.
   that phase, and no other elimination does. It blames at least one number, and only higher ones: the
   nodes that stopped the candidate, or candidates that were beside it.
 - **A survey's figures come from its elections (7).** Each cost is the total of `message` or `retry`
-  events in that ring's election, with the survey's rates and seed. `fewest` and `most` are the least and
-  greatest of those message totals, and each points to the first ring that gives it. The means, their
-  rounding and `cheapest on` are as described above. The sizes are accepted just when there's at least one,
-  and they're all different and in range. Choosing the rings and printing the figures are only tested.
+  events in that ring's election, with the survey's rates, seed and way of counting. `fewest` and `most` are
+  the least and greatest of those message totals, and each points to the first ring that gives it.
+  The means, their rounding and `cheapest on` are as described above. The sizes are accepted just when
+  there's at least one, and they're all different and in range. Choosing the rings and printing the
+  figures are only tested.
+- **`--textbook` leaves out one message for each node (10, 11).** Counted that way, an election's message
+  total is lower by exactly the size of its ring, and its retries and other counts are the same. That the
+  option changes only how the election is counted, and not which one is run, is only tested.
 
 The other proofs stop at the text of each heading, row, explanation and trace line. They cover the totals,
 rivals and leaders in that text, and not its other words or a drawing's marks.
@@ -118,6 +145,8 @@ to have an outcome. No ring in a survey has a number twice. If one of these chec
 ## What's only tested
 - That the election is the one that the command line asks for, and that the report prints each of its
   lines, with the leader and the overall totals in the right places.
+- That `--textbook` reaches every printed total, and changes no leader, elimination or other line of a
+  report than those above (11).
 - That an election ends, at rates of faults up to 99%.
 - That faults change no decision and no message total (5).
 - That every candidate but the leader does get eliminated (6), and that the other rows rightly say
