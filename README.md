@@ -98,55 +98,58 @@ Retries, acks and the other columns measure the network, so they still cover the
 the announcement's messages start with `announce`, so the `message` lines still add up to the total.
 
 ## What's proved
-These hold for every ring, algorithm, seed and rate of faults. They're about elections that
-complete, and don't say that one will. The rules are numbered as in NOTES.md.
+These hold for every ring, algorithm, seed and rate of faults. The rules are numbered as in NOTES.md.
+They share two gaps, which are only tested:
+- **That an election ends.** The proofs are about those that do.
+- **Reading the command line, and printing the report.** The proofs cover the election and the figures
+  worked out from it. They reach the text only for the totals, rivals and leaders in a phase's heading, a
+  drawn row, an elimination's explanation or a trace line, and for which lines start with `message` or
+  `retry`. They don't cover the `Announcement:`, `Leader:` and `Total:` lines, any table, or a drawing's marks.
+
+The rules:
 - **One leader (1).** Any node that knows a leader knows the same one, which is the node with the
-  highest number. That number is never eliminated, and it's the leader in each trace line that
-  declares one.
+  highest number. That number is never eliminated, and no trace line declares another the leader.
+  That every node has learned the leader is checked on every run.
 - **Repeats do nothing (2).** A message that a node has already received changes nothing in it, and
   leads to no decision and no new message. A node never forgets having received one, even in a crash.
-  An ack never affects the election. In the whole trace, every node starts phase 1, no candidate starts
-  a phase twice, no probe or nomination is stopped twice, and no candidate is rejected twice.
+  An ack never affects the election. Every node starts phase 1, no candidate starts a phase twice, and
+  no elimination is repeated, though both of a Hirschberg-Sinclair candidate's probes may be stopped.
 - **Totals match the trace (3).** Each message that a node saves has exactly one line for its first
-  try, even if a crash holds it up, and there are no others. The totals of messages and of retries count
-  just the events that the trace words as `message` and `retry` lines. The total in a phase's heading counts
-  just that phase's messages, and the one in a drawn row just that candidate's in that phase. The
-  announcement's total counts the rest. With `--textbook`, that rest is neither in the total nor worded
-  as `message` lines.
+  try, even if a crash holds it up, and no other message has one. The totals of messages and of retries
+  equal the trace's `message` and `retry` lines. A phase's total counts just that phase's messages, a drawn
+  row's counts just that candidate's in that phase, and the announcement's counts the rest.
 - **Nodes save before they send, and lose nothing (4).** A message leaves only if the node has saved
   it, and an ack only if the node has saved that the message came. A node restarts with what it saved,
   and the trace shows it resending every message that has no ack yet. When a run ends, every node is
   up, and every message that a node saved has been heard by its neighbor and acknowledged.
-- **Only a higher number eliminates (6).** A nomination or a probe is stopped only by the first higher
-  node that it meets. Peterson rejects a candidate only if one of the two beside it in that phase is
-  higher. A candidate is eliminated in one phase at most, and starts no later one.
-- **Explanations name the right rivals (6).** Each elimination in the trace has an explanation in
-  that phase, and no other elimination does. It blames at least one number, and only higher ones: the
-  nodes that stopped the candidate, or candidates that were beside it.
-- **A survey's figures come from its elections (7).** Each cost is the total of `message` or `retry`
-  events in that ring's election, with the survey's rates, seed and way of counting. `fewest` and `most` are
-  the least and greatest of those message totals, and each points to the first ring that gives it.
-  The means, their rounding and `cheapest on` are as described above. The sizes are accepted just when
-  there's at least one, and they're all different and in range. Choosing the rings and printing the
-  figures are only tested.
-- **`--textbook` leaves out one message for each node (10, 11).** Counted that way, an election's message
-  total is lower by exactly the size of its ring, and its retries and other counts are the same. That the
-  option changes only how the election is counted, and not which one is run, is only tested.
-
-The other proofs stop at the text of each heading, row, explanation and trace line. They cover the totals,
-rivals and leaders in that text, and not its other words or a drawing's marks.
+- **Only a higher number eliminates (6).** Chang-Roberts and Hirschberg-Sinclair stop a candidate only at
+  the first higher node that it meets. Peterson rejects one only if one of the two candidates beside it in
+  that phase is higher. A candidate is eliminated in one phase at most, and starts no later one.
+- **Explanations name the right rivals (6).** Each elimination in the trace has an explanation in that
+  phase. It blames at least one number, and only higher ones: the nodes that stopped the candidate, or
+  candidates that were beside it. What's said of a candidate that isn't eliminated is only tested.
+- **A survey's figures come from its elections (7).** Each ring's costs are the totals of messages and of
+  retries in its election. `fewest` and `most` are the lowest and highest message totals, and each names
+  the first ring that gives it. The means and `cheapest on` are as described above, with means rounded to
+  one decimal and exact halves rounded up. A list of sizes is accepted exactly when it has at least one,
+  and they're all different and from 1 to 1000. Choosing the rings is only tested.
+- **`--textbook` leaves out one message for each node (10, and part of 11).** Count one election both
+  ways, and the textbook's message total is lower by exactly the size of the ring. Its retries and other
+  counts are the same. That the option changes no leader and no elimination is only tested.
 
 ## What's checked on every run
-An election is only reported if every node has learned the leader, and each algorithm refuses a
-message that isn't one of its own. Peterson's also refuses one that's out of order. Unless you give
-`--brief`, a candidate has to start a phase before it travels or is eliminated in it, and every row has
-to have an outcome. No ring in a survey has a number twice. If one of these checks failed, the program would panic.
+If one of these checks failed, the program would panic.
+- Every node has learned the leader before an election is reported.
+- Each algorithm gets only its own kinds of message, and Peterson's come in order.
+- No ring in a survey has a number twice.
+- Where phases are drawn, a candidate starts a phase before it travels or is eliminated in it, and
+  every row has an outcome. Surveys and `--brief` draw none.
 
 ## What's only tested
 - That the election is the one that the command line asks for, and that the report prints each of its
   lines, with the leader and the overall totals in the right places.
-- That `--textbook` reaches every printed total, and changes no leader, elimination or other line of a
-  report than those above (11).
+- That `--textbook` reaches every printed total, and changes nothing in a report beyond what "Counting as
+  a textbook does" describes and its `Counting:` line (11).
 - That an election ends, at rates of faults up to 99%.
 - That faults change no decision and no message total (5).
 - That every candidate but the leader does get eliminated (6), and that the other rows rightly say
