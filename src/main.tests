@@ -1,4 +1,5 @@
 // These tests run the real main on a simulated machine.
+import tasks
 import server/scenarios { CommandResult, run_command }
 import ./model
 import ./narration
@@ -429,4 +430,32 @@ test "--textbook takes a message for each node off the total and the trace, and 
 fn cut_at_costs(output: Str) -> (Text, List<Int>) {
   (above, some(costs)) = output.cut_text("\n\n== Costs ==\n") else panic("a report has its costs")
   (above, costs.words().filter_map(word => word.to_int()))
+}
+
+// Runs commands that are stopped if they hold more than this many bytes at once.
+fn with_memory(bytes: Int, scene: fn()) {
+  limits = tasks.Limits { memory: bytes }
+  scenarios.run(
+    () => tasks.isolated(limits, f: main) catch tasks.StopReport(report) { panic("{report}") },
+    autostart: false,
+    scene,
+  )
+}
+
+test "heavy loss doesn't use up the memory for a short report" with scenarios {
+  expected = """
+    Ring, clockwise: 16 15 14 13 12 11 10 9 8 7 6 5 4 3 2 1
+    Faults: loss 99%, repeat 40%, crash 20%, seed 1
+
+    == Costs ==
+                         leader  messages  retries   acks     lost  repeated  ignored  crashes
+    Chang-Roberts            16       152  1408699  16546  1411033      5770    17596     3742
+    Hirschberg-Sinclair      16       152  1389460  16294  1391706      5692    17435     3893
+    Peterson                 16        64   547466   6493   548467      2231     6894     1484
+
+    """
+  arguments = "16 15 14 13 12 11 10 9 8 7 6 5 4 3 2 1 --loss 99 --repeat 40 --crash 20 --brief"
+  with_memory(1 << 20, () => {
+    expect run_command(arguments) == CommandResult { stdout: expected }
+  })
 }
