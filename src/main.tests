@@ -459,3 +459,30 @@ test "heavy loss doesn't use up the memory for a short report" with scenarios {
     expect run_command(arguments) == CommandResult { stdout: expected }
   })
 }
+
+type Report = full | brief | survey
+
+test "without --trace, the memory that's enough with no faults is enough with any" (
+  report: Report,
+  algorithm: Algorithm,
+  first: i8,
+  others: [i8; 5],
+  loses: Bool,
+  repeats: Bool,
+  crashes: Bool,
+  seed: Int,
+) with scenarios {
+  ring = model.ring_numbers(first, others).map(number => "{number}").join(" ")
+  subject = match report {
+    :full => ring
+    :brief => "{ring} --brief"
+    :survey => "--survey 3 --list"
+  }
+
+  command = "{subject} -a {algorithm.name.replace("_", "-")} --seed {seed}"
+  faults = "--loss {95 * Int(loses)} --repeat {99 * Int(repeats)} --crash {99 * Int(crashes)}"
+  with_memory(64 << 10, () => {
+    expect run_command("{command} {no_faults}").exit_code == 0
+    expect run_command("{command} {faults}").exit_code == 0
+  })
+}
