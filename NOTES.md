@@ -21,6 +21,9 @@
 9. The rates of faults change nothing in a survey but its retries and the line that states the rates.
 10. `--textbook` lowers an election's message total by exactly the number of nodes in its ring.
 11. `--textbook` changes no leader, no elimination and no count of retries.
+12. `--trace` changes no figure in a report, and each figure in the costs equals its lines in the trace.
+13. Without `--trace`, memory may grow with the ring and its protocol messages, but not with the retries,
+    acks, repeats or crashes. That goes for surveys and for plain runs.
 
 ## Other rules
 - A ring has one node or more. Its numbers are any integers, all different. A lone node elects itself.
@@ -52,8 +55,6 @@
 - The algorithms always run in the same order, each from the same seed. So one's report is the same
   whether or not the others run.
 - An ack that arrives has no line in the trace, so a crash while handling one may seem to have no cause.
-- An election keeps its whole trace, even with `--brief`. A survey needs little more memory than its
-  costliest election.
 - A survey's sizes are 1 to 1000, all different, and reported in the order given. Size n uses the
   numbers 1 to n, with n first.
 - Up to size 8, a survey tries every such ring once, in dictionary order, and `--samples` has no effect.

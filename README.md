@@ -35,9 +35,9 @@ The report ends with a table of costs. Each count in it is of lines in `--trace`
 | ignored | Messages that came to a node that already had them | start with `ignored` |
 | crashes | Crashes of any node | start with `crash` |
 
-**Near 99% loss, a run can take gigabytes of memory.** An election keeps its whole trace, with every
-retry, even with `--brief` or in a survey. Chang-Roberts's worst case takes 150 MB on 1,000 nodes at
-the default rates, but with `--loss 99` it takes 1.3 GB on 64 nodes and 4.9 GB on 128.
+Without `--trace`, heavy faults cost time and not memory. Chang-Roberts's worst case on 1,000 nodes takes
+under 40 MB, at the default rates or with `--loss 90`. **With `--trace`, a run near 99% loss can take
+gigabytes,** since it holds every line until its election ends.
 
 ## Surveying many rings
 One ring says little about an algorithm. With `--survey`, the numbers are ring sizes, from 1 to 1000.
@@ -117,7 +117,8 @@ The rules:
 - **Totals match the trace (3).** Each message that a node saves has exactly one line for its first
   try, even if a crash holds it up, and no other message has one. The totals of messages and of retries
   equal the trace's `message` and `retry` lines. A phase's total counts just that phase's messages, a drawn
-  row's counts just that candidate's in that phase, and the announcement's counts the rest.
+  row's counts just that candidate's in that phase, and the announcement's counts the rest. That holds
+  without `--trace` too, of the lines that the run counts and doesn't keep.
 - **Nodes save before they send, and lose nothing (4).** A message leaves only if the node has saved
   it, and an ack only if the node has saved that the message came. A node restarts with what it saved,
   and the trace shows it resending every message that has no ack yet. When a run ends, every node is
@@ -148,6 +149,7 @@ If one of these checks failed, the program would panic.
 ## What's only tested
 - That the election is the one that the command line asks for, and that the report prints each of its
   lines, with the leader and the overall totals in the right places.
+- That `--trace` changes nothing else in a report (12), and that without it faults take no memory (13).
 - That `--textbook` reaches every printed total, and changes nothing in a report beyond what "Counting as
   a textbook does" describes and its `Counting:` line (11).
 - That an election ends, at rates of faults up to 99%.

@@ -8,8 +8,8 @@ import ./protocol { Decision }
 import ./ring { Number, Ring }
 import ./seat { Seat, highest }
 import ./trace {
-  Action, Event, Totals, adds_decisions, adds_sends, announcements_before, times_decided,
-  times_decided_at, times_sent,
+  Action, Detail, Event, Totals, Trace, adds_decisions, adds_sends, announcements_before,
+  times_decided, times_decided_at, times_sent,
 }
 import ./voter { Algorithm }
 
@@ -30,7 +30,7 @@ type Cluster {
   dice: Dice,
   machines: List<Machine>,
   agenda: Agenda<Due> = Agenda(),
-  events: List<Event> = [],
+  trace: Trace,
 }
   // Whatever is saved, on its way or on record is justified. See seat.stet.
   claim @machines.size == @ring.size()
@@ -40,7 +40,7 @@ type Cluster {
     }
   }
   claim every due in @agenda.items() { due.is_justified(@algorithm, @ring) }
-  claim every event in @events { event.is_justified(@algorithm, @ring) }
+  claim every event in @trace.events() { event.is_justified(@algorithm, @ring) }
   // A node only gets letters that its neighbor has posted, so no node does anything twice.
   claim every due in @agenda.items() { due.is_genuine(@ring, @machines) }
   claim every position, machine in @machines {
@@ -48,16 +48,31 @@ type Cluster {
       has_clean_record(node, Seat { algorithm: @algorithm, ring: @ring, position }, @machines)
     }
   }
-  claim every method { @ring == old @ring and @algorithm == old @algorithm }
+  claim every method {
+    @ring == old @ring and @algorithm == old @algorithm and @trace.detail == old @trace.detail
+  }
   claim every method {
     every due in (old @agenda).items() { @agenda.items().has(due) }
   }
 
-pub fn elect(algorithm: Algorithm, ring: Ring, faults: Faults, seed: Int) -> Election {
-  claim result.ring == ring and result.algorithm == algorithm
+pub fn elect(
+  algorithm: Algorithm,
+  ring: Ring,
+  faults: Faults,
+  seed: Int,
+  detail: Detail,
+) -> Election {
+  claim result.ring == ring and result.algorithm == algorithm and result.trace.detail == detail
 
   machines = List.filled(ring.size(), Machine {})
-  var cluster = Cluster { algorithm, ring, dice: Dice(faults, seed), machines }
+  var cluster = Cluster {
+    algorithm,
+    ring,
+    dice: Dice(faults, seed),
+    machines,
+    trace: Trace(detail),
+  }
+
   for position in 0..ring.size() {
     invariant every earlier in 0..position {
       cluster.agenda.items().has(Due { position: earlier, cause: :power_up })
@@ -68,7 +83,7 @@ pub fn elect(algorithm: Algorithm, ring: Ring, faults: Faults, seed: Int) -> Ele
 
   while cluster.agenda.next() is some(due) {
     invariant cluster.ring == ring and cluster.algorithm == algorithm and cluster.is_between_steps()
-    invariant cluster.is_on_schedule(none)
+    invariant cluster.is_on_schedule(none) and cluster.trace.detail == detail
 
     match due.cause {
       :power_up => cluster.power_up(due.position)
@@ -86,24 +101,24 @@ pub fn elect(algorithm: Algorithm, ring: Ring, faults: Faults, seed: Int) -> Ele
     leaders.push(machine.node().voter.leader else panic("the election has stalled"))
   }
 
-  prove every event in cluster.events { event.is_fair(ring) } by {
+  prove every event in cluster.trace.events() { event.is_fair(ring) } by {
     trace.justified_is_fair(event, algorithm, ring)
   }
 
   prove every decision: Decision {
-    if decision.subject() is not none { times_decided(cluster.events, decision) <= 1 }
+    if decision.subject() is not none { times_decided(cluster.trace.events(), decision) <= 1 }
   } by {
     decided_once(cluster, decision)
   }
 
   prove every position, number in ring.numbers {
-    times_decided(cluster.events, :runs(number, 1)) >= 1
+    times_decided(cluster.trace.events(), :runs(number, 1)) >= 1
   } by {
     has_started(cluster, position)
   }
 
   proof all_announce_once(cluster)
-  proof trace.losses_are_upheld(cluster.events, algorithm, ring)
+  proof trace.losses_are_upheld(cluster.trace.events(), algorithm, ring)
 
   prove every position, machine in cluster.machines { machine.is_at_rest() } by {
     prove not Due { position, cause: :power_up }.is_needed(cluster.machines)
@@ -123,7 +138,7 @@ pub fn elect(algorithm: Algorithm, ring: Ring, faults: Faults, seed: Int) -> Ele
   }
 
   spec saved = cluster.machines
-  Election { algorithm, ring, leaders, events: take cluster.events, machines: proof_only(saved) }
+  Election { algorithm, ring, leaders, trace: take cluster.trace, machines: proof_only(saved) }
 }
 
 fn Machine.node(self) -> read Node {
@@ -138,7 +153,9 @@ fn Cluster.power_up(edit self, position: Size) {
   claim if (old self).saved_at(position) is some(node) {
     identical(@saved_at(position), some(node)) and every letter: Letter {
       if node.awaits_ack(letter) {
-        any at in old @events.size..@events.size { @events[at].is_retry(position, letter) }
+        any at in (old @trace).events().size..@trace.events().size {
+          @trace.events()[at].is_retry(position, letter)
+        }
       }
     }
   }
@@ -290,12 +307,12 @@ fn Cluster.crash(edit self, position: Size, point: Crash) {
 fn Cluster.record_decisions(edit self, position: Size, decisions: [Decision]) {
   proved require position < @ring.size()
     and every decision in decisions { decision.is_justified(@seat(position)) }
-  claim adds_sends(old @events, @events, position, [])
-  claim adds_decisions(old @events, @events, position, decisions)
+  claim adds_sends((old @trace).events(), @trace.events(), position, [])
+  claim adds_decisions((old @trace).events(), @trace.events(), position, decisions)
   claim @decision_count() == (old self).decision_count() + decisions.size
 
   for index, decision in decisions {
-    invariant adds_decisions(old @events, @events, position, decisions[..index])
+    invariant adds_decisions((old @trace).events(), @trace.events(), position, decisions[..index])
 
     @record(position, :decides(decision))
   }
@@ -304,11 +321,11 @@ fn Cluster.record_decisions(edit self, position: Size, decisions: [Decision]) {
 // A message counts once it's saved, even if a crash keeps it from leaving.
 fn Cluster.hold_back(edit self, position: Size, letters: [Letter]) {
   claim @decision_count() == (old self).decision_count()
-  claim adds_sends(old @events, @events, position, letters)
-  claim adds_decisions(old @events, @events, position, [])
+  claim adds_sends((old @trace).events(), @trace.events(), position, letters)
+  claim adds_decisions((old @trace).events(), @trace.events(), position, [])
 
   for index, letter in letters {
-    invariant adds_sends(old @events, @events, position, letters[..index])
+    invariant adds_sends((old @trace).events(), @trace.events(), position, letters[..index])
 
     @record(position, :sends(letter, :unsent))
   }
@@ -317,8 +334,8 @@ fn Cluster.hold_back(edit self, position: Size, letters: [Letter]) {
 fn Cluster.release(edit self, position: Size, output: Output) {
   proved require @saved_at(position) is some(node) and node.remembers_all(output)
   claim @decision_count() == (old self).decision_count()
-  claim adds_sends(old @events, @events, position, output.letters)
-  claim adds_decisions(old @events, @events, position, [])
+  claim adds_sends((old @trace).events(), @trace.events(), position, output.letters)
+  claim adds_decisions((old @trace).events(), @trace.events(), position, [])
   claim every letter in output.letters { @has_timer(position, letter) }
 
   if output.ack is some(ack) {
@@ -327,7 +344,7 @@ fn Cluster.release(edit self, position: Size, output: Output) {
   }
 
   for index, letter in output.letters {
-    invariant adds_sends(old @events, @events, position, output.letters[..index])
+    invariant adds_sends((old @trace).events(), @trace.events(), position, output.letters[..index])
     invariant every earlier in 0..index { @has_timer(position, output.letters[earlier]) }
     invariant every due in (old @agenda).items() { @agenda.items().has(due) }
 
@@ -339,12 +356,12 @@ fn Cluster.release(edit self, position: Size, output: Output) {
 fn Cluster.retry_all(edit self, position: Size, letters: [Letter]) {
   proved require @saved_at(position) is some(node)
     and every letter in letters { node.awaits_ack(letter) }
-  claim adds_sends(old @events, @events, position, [])
-  claim adds_decisions(old @events, @events, position, [])
+  claim adds_sends((old @trace).events(), @trace.events(), position, [])
+  claim adds_decisions((old @trace).events(), @trace.events(), position, [])
   claim every letter in letters { @has_timer(position, letter) }
-  claim @events.size == old @events.size + letters.size
+  claim @trace.events().size == (old @trace).events().size + letters.size
   claim every index, letter in letters {
-    @events[old @events.size + index].is_retry(position, letter)
+    @trace.events()[(old @trace).events().size + index].is_retry(position, letter)
   }
 
   for index, letter in letters {
@@ -387,5 +404,5 @@ fn Cluster.record(edit self, position: Size, action: Action) {
     position < @ring.size() and decision.is_justified(@seat(position))
   }
 
-  @events.push(Event { tick: @agenda.now, position, action })
+  @trace.add(Event { tick: @agenda.now, position, action })
 }

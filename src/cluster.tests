@@ -10,7 +10,7 @@ const classroom = [3, 7, 1, 8, 2, 6, 4, 5]
 // Each decision, with the position that made it, and how many times it was made.
 fn decisions(election: Election) -> Map<(Size, Decision), Int> {
   var counts = Map<(Size, Decision), Int>()
-  for event in election.events {
+  for event in election.trace.kept {
     if event.action is :decides(decision) { counts.increment((event.position, decision)) }
   }
 
@@ -22,7 +22,7 @@ fn decisions(election: Election) -> Map<(Size, Decision), Int> {
 fn expect_one_line_for_each_message(election: Election) {
   var sent = Set<(Size, Letter)>(), received = Set<(Size, Letter)>()
   var counts = Map<(Size, Direction), Int>()
-  for event in election.events {
+  for event in election.trace.kept {
     match event.action {
       :sends(letter, _) => {
         expect letter.serial == (counts.get((event.position, letter.direction)) else 0)
@@ -51,7 +51,7 @@ table copies(fate: Fate) -> Int {
 // A letter arrives just as often as its `message` and `retry` lines say, and never before them.
 fn expect_arrivals_match_fates(election: Election) {
   var on_its_way = Map<(Size, Letter), Int>()
-  for event in election.events {
+  for event in election.trace.kept {
     match event.action {
       :sends(letter, fate) | :retries(letter, fate) => {
         receiver = election.ring.neighbor(event.position, letter.direction)
@@ -70,16 +70,16 @@ fn expect_arrivals_match_fates(election: Election) {
 }
 
 fn expect_unharmed(algorithm: Algorithm, numbers: [Int], faults: Faults, seed: Int) {
-  election = elect(algorithm, Ring(numbers), faults, seed)
+  election = elect(algorithm, Ring(numbers), faults, seed, :full)
   expect election.leaders.map(leader => some(leader)) == List.filled(numbers.size, numbers.max())
-  expect decisions(election) == decisions(elect(algorithm, Ring(numbers), Faults {}, 0))
+  expect decisions(election) == decisions(elect(algorithm, Ring(numbers), Faults {}, 0, :full))
   expect_one_line_for_each_message(election)
   expect_arrivals_match_fates(election)
 
-  totals = Totals.of(election.events, :everything)
+  totals = election.trace.totals(:everything)
   expect totals.messages == model.message_total(algorithm, numbers)
   expect totals.announcements == numbers.size
-  expect election.events.count(event => event.action is :receives(_)) == totals.messages
+  expect election.trace.kept.count(event => event.action is :receives(_)) == totals.messages
 }
 
 test "faults change no decision and no message total" (
@@ -107,8 +107,8 @@ test "an election ends even at the highest rates" {
 test "a perfect network needs no retries, and one ack for each message" {
   algorithm = each(Algorithm.all)
   messages = model.message_total(algorithm, classroom)
-  events = elect(algorithm, Ring(classroom), Faults {}, each(0..5)).events
-  expect Totals.of(events, :everything) == Totals {
+  election = elect(algorithm, Ring(classroom), Faults {}, each(0..5), :full)
+  expect election.trace.totals(:everything) == Totals {
     messages,
     announcements: 8,
     retries: 0,
@@ -121,16 +121,16 @@ test "a perfect network needs no retries, and one ack for each message" {
 }
 
 test "each lost packet costs one retry" {
-  events = elect(each(Algorithm.all), Ring(classroom), Faults { loss: 30 }, 1).events
-  totals = Totals.of(events, :everything)
+  election = elect(each(Algorithm.all), Ring(classroom), Faults { loss: 30 }, 1, :full)
+  totals = election.trace.totals(:everything)
   expect totals.lost > 0 and totals.retries == totals.lost
 }
 
 test "each repeated letter is ignored, and costs no retry" {
-  events = elect(each(Algorithm.all), Ring(classroom), Faults { repeat: 50 }, 1).events
-  totals = Totals.of(events, :everything)
+  election = elect(each(Algorithm.all), Ring(classroom), Faults { repeat: 50 }, 1, :full)
+  totals = election.trace.totals(:everything)
   expect totals.ignored > 0 and totals.retries == 0
-  expect totals.ignored == events.count(event => event.action is :sends(_, :repeated))
+  expect totals.ignored == election.trace.kept.count(event => event.action is :sends(_, :repeated))
 }
 
 test "nodes crash at each point, do nothing while they're down, and carry on afterward" {
@@ -139,7 +139,7 @@ test "nodes crash at each point, do nothing while they're down, and carry on aft
   expect_unharmed(algorithm, classroom, faults, 1)
 
   var down = Set<Size>(), points = Set<Crash>()
-  for event in elect(algorithm, Ring(classroom), faults, 1).events {
+  for event in elect(algorithm, Ring(classroom), faults, 1, :full).trace.kept {
     if event.action is not :misses(_) {
       expect down.has(event.position) == (event.action == :restarts)
     }
@@ -157,7 +157,7 @@ test "nodes crash at each point, do nothing while they're down, and carry on aft
 
 test "a seed repeats its run" {
   faults = Faults { loss: 20, repeat: 20, crash: 20 }
-  events = elect(:peterson, Ring(classroom), faults, 5).events
-  expect events == elect(:peterson, Ring(classroom), faults, 5).events
-  expect events != elect(:peterson, Ring(classroom), faults, 6).events
+  events = elect(:peterson, Ring(classroom), faults, 5, :full).trace.kept
+  expect events == elect(:peterson, Ring(classroom), faults, 5, :full).trace.kept
+  expect events != elect(:peterson, Ring(classroom), faults, 6, :full).trace.kept
 }

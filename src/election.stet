@@ -6,7 +6,7 @@ pub type Election {
   pub readonly algorithm: Algorithm,
   pub readonly ring: Ring,
   pub readonly leaders: List<Number>,  // the leader, according to each node
-  pub readonly events: List<Event>,
+  pub readonly trace: Trace,
   machines: ProofOnly<List<Machine>>,  // what the nodes had saved at the end
 }
   // There's exactly one leader, which is the node with the highest number, and every node knows it.
@@ -14,22 +14,22 @@ pub type Election {
   claim every leader in @leaders { leader == highest(@ring) }
   // The trace never shows a candidate eliminated by a lower number, the leader eliminated, or
   // anyone else as the winner. Each decision is the algorithm's own, for that place on the ring.
-  claim every event in @events { event.is_fair(@ring) }
-  claim every event in @events { event.is_justified(@algorithm, @ring) }
+  claim every event in @trace.events() { event.is_fair(@ring) }
+  claim every event in @trace.events() { event.is_justified(@algorithm, @ring) }
   // Each message that a node saved has exactly one `message` line, and no other letter has any.
   // The same goes for decisions.
-  claim shows_what_is_saved(@events, @machines)
+  claim shows_what_is_saved(@trace.events(), @machines)
   // The announcement takes one message for each node.
-  claim @events.count(event => event.action.is_announcement()) == @ring.size()
+  claim @trace.events().count(event => event.action.is_announcement()) == @ring.size()
   // No candidate starts a phase twice, and no probe is stopped or candidate rejected twice.
   claim every decision: Decision {
-    if decision.subject() is not none { times_decided(@events, decision) <= 1 }
+    if decision.subject() is not none { times_decided(@trace.events(), decision) <= 1 }
   }
   // Every node is a candidate in phase 1.
-  claim every number in @ring.numbers { times_decided(@events, :runs(number, 1)) == 1 }
+  claim every number in @ring.numbers { times_decided(@trace.events(), :runs(number, 1)) == 1 }
   // A candidate is eliminated in one phase at most, and that's its last.
-  claim every event in @events {
-    every other in @events { event.is_upheld_by(other) }
+  claim every event in @trace.events() {
+    every other in @trace.events() { event.is_upheld_by(other) }
   }
   // No crash or loss leaves a message behind: every node is up, and its neighbors have heard and
   // acknowledged all that it sent.
@@ -46,8 +46,8 @@ pub fn Election.leader(self) -> Number { @leaders[0] }
 
 // Counting as a textbook does takes one message for each node off the total, and changes no other.
 pub proof fn Election.textbook_leaves_out_one_lap(self) {
-  spec usual = Totals.of(@events, :everything)
-  spec textbook = Totals.of(@events, :textbook)
+  spec usual = @trace.totals(:everything)
+  spec textbook = @trace.totals(:textbook)
   claim textbook.messages == usual.messages - @ring.size()
   claim Totals { ..textbook, messages: usual.messages } == usual
 }

@@ -8,7 +8,7 @@ import ./ring { Number, Ring }
 import ./selection { Samples, Selection, SizeError }
 import ./survey { Survey }
 import ./survey_report
-import ./trace { Counting }
+import ./trace { Counting, Detail }
 import ./voter { Algorithm }
 
 const default_samples = 100
@@ -45,6 +45,10 @@ fn Options.counting(self) -> Counting {
   if @textbook { :textbook } else { :everything }
 }
 
+fn Options.detail(self) -> Detail {
+  if @trace { :full } else { :outline }
+}
+
 fn Options.chosen_algorithms(self) -> List<Algorithm> {
   Algorithm.all.filter(algorithm => @algorithms.is_empty() or @algorithms.has(algorithm))
 }
@@ -76,7 +80,7 @@ fn run_ring(options: Options) -> u8 {
 
   var costs = List<List<Text>>()
   for algorithm in options.chosen_algorithms() {
-    election = cluster.elect(algorithm, ring, options.faults(), options.seed)
+    election = cluster.elect(algorithm, ring, options.faults(), options.seed, options.detail())
     if not options.brief { report.print_phases(election, options.counting()) }
     if options.trace { report.print_trace(election, options.counting()) }
     costs.push(report.cost_row(election, options.counting()))

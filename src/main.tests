@@ -51,9 +51,13 @@ test "only the chosen algorithms run" with scenarios {
   })
 }
 
-fn traced_report(algorithm: Algorithm, numbers: [Int], faults: Str) -> Text {
+fn report_on(algorithm: Algorithm, numbers: [Int], options: Str) -> Text {
   operands = numbers.map(number => "{number}").join(" ")
-  run_command("{operands} -a {algorithm.name.replace("_", "-")} {faults} --trace").stdout
+  run_command("{operands} -a {algorithm.name.replace("_", "-")} {options}").stdout
+}
+
+fn traced_report(algorithm: Algorithm, numbers: [Int], faults: Str) -> Text {
+  report_on(algorithm, numbers, "{faults} --trace")
 }
 
 // The number just before the word "message" in a line.
@@ -113,13 +117,34 @@ test "the printed trace is all of the election that the options ask for" (
   seed: Int,
 ) with scenarios {
   ring = Ring(model.ring_numbers(first, others))
-  events = cluster.elect(algorithm, ring, Faults { loss, repeat, crash }, seed).events
+  events = cluster.elect(algorithm, ring, Faults { loss, repeat, crash }, seed, :full).trace.kept
   trace = events.map(event => narration.line(ring, event, :everything)).join("\n")
   faults = "--loss {loss} --repeat {repeat} --crash {crash} --seed {seed}"
   with_tool(() => {
     output = traced_report(algorithm, ring.numbers, faults)
     expect output.contains("Faults: loss {loss}%, repeat {repeat}%, crash {crash}%, seed {seed}\n")
     expect output.contains(": trace ==\n{trace}\n\n== Costs ==")
+  })
+}
+
+test "--trace adds the trace to a report, and changes nothing else" (
+  algorithm: Algorithm,
+  first: i8,
+  others: [i8; 5],
+  loss: Rate,
+  repeat: Rate,
+  crash: Rate,
+  seed: Int,
+  is_textbook: Bool,
+) with scenarios {
+  numbers = model.ring_numbers(first, others)
+  counting = if is_textbook { "--textbook" } else { "" }
+  options = "--loss {loss} --repeat {repeat} --crash {crash} --seed {seed} {counting}"
+  with_tool(() => {
+    traced = traced_report(algorithm, numbers, options)
+    above = traced.cut_text("\n== {algorithm.title}: trace ==\n").0
+    costs = traced.cut_text("\n== Costs ==\n").1 else panic("a report has its costs")
+    expect report_on(algorithm, numbers, options) == "{above}\n== Costs ==\n{costs}"
   })
 }
 
@@ -460,10 +485,10 @@ test "heavy loss doesn't use up the memory for a short report" with scenarios {
   })
 }
 
-type Report = full | brief | survey
+type ReportKind = full | brief | survey
 
 test "without --trace, the memory that's enough with no faults is enough with any" (
-  report: Report,
+  kind: ReportKind,
   algorithm: Algorithm,
   first: i8,
   others: [i8; 5],
@@ -473,7 +498,7 @@ test "without --trace, the memory that's enough with no faults is enough with an
   seed: Int,
 ) with scenarios {
   ring = model.ring_numbers(first, others).map(number => "{number}").join(" ")
-  subject = match report {
+  subject = match kind {
     :full => ring
     :brief => "{ring} --brief"
     :survey => "--survey 3 --list"

@@ -96,24 +96,24 @@ type Register { phases: List<Map<Number, Campaign>> = [] }
 pub fn campaigns_by_phase(election: Election) -> List<List<Campaign>> {
   // Each row's total and each phase's equal their `message` lines, and no such line is left out.
   claim every index, campaigns in result {
-    campaigns.sum(campaign => campaign.messages) == messages_in(election.events, index + 1)
+    campaigns.sum(campaign => campaign.messages) == messages_in(election.trace.events(), index + 1)
       and every campaign in campaigns {
-        campaign.messages == messages_of(election.events, campaign.candidate, index + 1)
+        campaign.messages == messages_of(election.trace.events(), campaign.candidate, index + 1)
       }
   }
 
   claim every phase: Phase {
-    if phase > result.size { messages_in(election.events, phase) == 0 }
+    if phase > result.size { messages_in(election.trace.events(), phase) == 0 }
   }
 
   // A candidate has one row in each phase that it starts or is eliminated in, and the row's start
   // and elimination are the trace's.
   claim every index, campaigns in result {
     campaigns.all_distinct(campaign => campaign.candidate)
-      and every campaign in campaigns { campaign.agrees_with(election.events, index + 1) }
+      and every campaign in campaigns { campaign.agrees_with(election.trace.events(), index + 1) }
   }
 
-  claim every event in election.events {
+  claim every event in election.trace.events() {
     if event.action is :decides(decision) and decision.subject() is some((candidate, phase)) {
       phase <= result.size and any campaign in result[phase - 1] { campaign.candidate == candidate }
     }
@@ -125,7 +125,8 @@ pub fn campaigns_by_phase(election: Election) -> List<List<Campaign>> {
     campaign.is_as_fair_as_the_trace(election, index + 1)
   }
 
-  events = election.events
+  proof election.trace.keeps_messages_and_decisions()
+  events = election.trace.kept
   var register = Register {}
   for index, event in events {
     invariant register.adds_up(events[..index])

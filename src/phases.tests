@@ -16,7 +16,7 @@ fn rivals(numbers: [Int], campaign: Campaign) -> List<Int> {
 
 fn expect_model(algorithm: Algorithm, numbers: [Int], seed: Int) {
   faults = Faults { loss: 20, repeat: 30, crash: 10 }
-  election = cluster.elect(algorithm, Ring(numbers), faults, seed)
+  election = cluster.elect(algorithm, Ring(numbers), faults, seed, :outline)
   var attempts = List<model.Attempt>(), losers = List<Int>(), winners = List<Int>()
   for index, campaigns in campaigns_by_phase(election) {
     for campaign in campaigns {

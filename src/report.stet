@@ -7,7 +7,7 @@ import ./faults { Faults }
 import ./narration
 import ./phases
 import ./ring { Ring }
-import ./trace { Counting, Totals, messages_in }
+import ./trace { Counting, messages_in }
 
 pub fn print_setup(ring: Ring, faults: Faults, seed: Int, counting: Counting) {
   Console.print("Ring, clockwise: {spaced(ring.numbers)}")
@@ -30,7 +30,7 @@ pub fn print_legend() { Console.print("\n{drawing.legend}") }
 pub fn print_phases(election: Election, counting: Counting) {
   // Each phase's heading is given that phase's own campaigns to add up.
   claim before explanation.phase_heading(_, phase, campaigns) {
-    campaigns.sum(campaign => campaign.messages) == messages_in(election.events, phase)
+    campaigns.sum(campaign => campaign.messages) == messages_in(election.trace.events(), phase)
   }
 
   print_heading(election.algorithm.title)
@@ -50,7 +50,7 @@ pub fn print_phases(election: Election, counting: Counting) {
 }
 
 fn print_result(election: Election, counting: Counting) {
-  totals = Totals.of(election.events, counting)
+  totals = election.trace.totals(counting)
   informed = election.leaders.count(leader => leader == election.leader())
   nodes = election.ring.size().with_noun("node", "nodes")
   retries = totals.retries.with_noun("retry", "retries")
@@ -61,8 +61,11 @@ fn print_result(election: Election, counting: Counting) {
 }
 
 pub fn print_trace(election: Election, counting: Counting) {
+  // No event is left out.
+  proved require election.trace.kept == election.trace.events()
+
   print_heading("{election.algorithm.title}: trace")
-  for event in election.events {
+  for event in election.trace.kept {
     Console.print(narration.line(election.ring, event, counting))
   }
 }
@@ -72,7 +75,7 @@ const cost_headings: List<Text> = [
 ]
 
 pub fn cost_row(election: Election, counting: Counting) -> List<Text> {
-  totals = Totals.of(election.events, counting)
+  totals = election.trace.totals(counting)
   figures = [
     election.leader(),
     totals.messages,

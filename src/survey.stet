@@ -3,7 +3,7 @@ import ./cluster
 import ./faults { Faults }
 import ./ring { Ring }
 import ./selection { Selection }
-import ./trace { Counting, Totals }
+import ./trace { Counting }
 import ./voter { Algorithm }
 
 // All that's kept of an election, so that a survey holds just one trace at a time.
@@ -50,11 +50,11 @@ fn cost_of(
   counting: Counting,
 ) -> Cost {
   // These are the totals that a plain run reports.
-  spec events = cluster.elect(algorithm, ring, faults, seed).events
+  spec events = cluster.elect(algorithm, ring, faults, seed, :outline).trace.events()
   claim result.messages == events.count(event => event.is_in_total(counting))
   claim result.retries == events.count(event => event.action is :retries(_, _))
 
-  totals = Totals.of(cluster.elect(algorithm, ring, faults, seed).events, counting)
+  totals = cluster.elect(algorithm, ring, faults, seed, :outline).trace.totals(counting)
   Cost { messages: totals.messages, retries: totals.retries }
 }
 

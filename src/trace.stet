@@ -1,6 +1,7 @@
 // The record of an election. Every figure in a report is worked out from it.
 import ./agenda { Tick }
 import ./faults { Crash, Fate }
+import ./history { History }
 import ./lineup
 import ./node { Ack, Letter, Packet }
 import ./protocol { Decision, Phase }
@@ -85,36 +86,102 @@ pub spec fn Event.is_in_total(self, counting: Counting) -> Bool {
 }
 
 pub data Totals {
-  messages: Int,
-  announcements: Int,  // These are among the messages, unless they're left out.
-  retries: Int,
-  acks: Int,
-  lost: Int,
-  repeated: Int,
-  ignored: Int,
-  crashes: Int,
+  messages: Int = 0,
+  announcements: Int = 0,  // These are among the messages, unless they're left out.
+  retries: Int = 0,
+  acks: Int = 0,
+  lost: Int = 0,
+  repeated: Int = 0,
+  ignored: Int = 0,
+  crashes: Int = 0,
 }
 
-pub fn Totals.of(events: [Event], counting: Counting) -> Totals {
+fn Totals.add(edit self, action: Action) {
+  @messages += Int(action is :sends(_, _))
+  @announcements += Int(action.is_announcement())
+  @retries += Int(action is :retries(_, _))
+  @acks += Int(action is :acknowledges(_, _))
+  @lost += Int(action.fate() == :lost)
+  @repeated += Int(action.fate() == :repeated)
+  @ignored += Int(action is :ignores(_))
+  @crashes += Int(action is :crashes(_))
+}
+
+// Which events a trace keeps in memory. An outline has just the protocol messages and the
+// decisions, so faults don't make it longer.
+pub type Detail = outline | full
+
+pub fn Detail.keeps(self, action: Action) -> Bool {
+  self == :full or action is :sends(_, _) | :decides(_)
+}
+
+// Every event is counted as it happens, whether or not it's kept.
+pub type Trace {
+  pub readonly detail: Detail,
+  pub readonly kept: List<Event> = [],
+  counted: Totals = Totals {},
+  history: History<Event> = History(),
+}
+  claim @kept == @events().filter(event => @detail.keeps(event.action))
+  claim @counted.messages == @events().count(event => event.action is :sends(_, _))
+  claim @counted.announcements == @events().count(event => event.action.is_announcement())
+  claim @counted.retries == @events().count(event => event.action is :retries(_, _))
+  claim @counted.acks == @events().count(event => event.action is :acknowledges(_, _))
+  claim @counted.lost == @events().count(event => event.action.fate() == :lost)
+  claim @counted.repeated == @events().count(event => event.action.fate() == :repeated)
+  claim @counted.ignored == @events().count(event => event.action is :ignores(_))
+  claim @counted.crashes == @events().count(event => event.action is :crashes(_))
+
+pub fn Trace.new(detail: Detail) -> Trace { Trace { detail } }
+
+// All that has happened, in order, including what wasn't kept.
+pub spec fn Trace.events(self) -> [Event] { @history.list() }
+
+pub fn Trace.add(edit self, event: Event) {
+  claim identical(@events(), (old self).events() + [event]) and @detail == old @detail
+
+  @history.add(event)
+  @counted.add(event.action)
+  if @detail.keeps(event.action) { @kept.push(event) }
+}
+
+pub fn Trace.totals(self, counting: Counting) -> Totals {
   // Messages and retries are counted apart, each once for every event of its kind.
-  claim result.messages == events.count(event => event.is_in_total(counting))
-  claim result.retries == events.count(event => event.action is :retries(_, _))
+  claim result.messages == @events().count(event => event.is_in_total(counting))
+  claim result.retries == @events().count(event => event.action is :retries(_, _))
 
   // The announcement's total is of the messages that are in no phase's.
-  claim events.count(event => event.action is :sends(_, _))
-    == result.announcements + events.count(event => event.charged_to() is not none)
+  claim @events().count(event => event.action is :sends(_, _))
+    == result.announcements + @events().count(event => event.charged_to() is not none)
 
-  Totals {
-    messages: events.count(
-      event => event.action is :sends(_, _) and not counting.leaves_out(event.action)
-    ),
-    announcements: events.count(event => event.action.is_announcement()),
-    retries: events.count(event => event.action is :retries(_, _)),
-    acks: events.count(event => event.action is :acknowledges(_, _)),
-    lost: events.count(event => event.action.fate() == :lost),
-    repeated: events.count(event => event.action.fate() == :repeated),
-    ignored: events.count(event => event.action is :ignores(_)),
-    crashes: events.count(event => event.action is :crashes(_)),
+  match counting {
+    :everything => @counted
+    :textbook => Totals { ..@counted, messages: @counted.messages - @counted.announcements }
+  }
+}
+
+// Even an outline has all that the phases are worked out from.
+pub proof fn Trace.keeps_messages_and_decisions(self) {
+  claim every event in @kept { @events().has(event) }
+  claim every event in @events() {
+    if event.action is :decides(_) { @kept.has(event) }
+  }
+
+  claim every phase: Int { messages_in(@kept, phase) == messages_in(@events(), phase) }
+  claim every phase: Int {
+    every candidate: Number {
+      messages_of(@kept, candidate, phase) == messages_of(@events(), candidate, phase)
+    }
+  }
+
+  claim every decision: Decision {
+    times_decided(@kept, decision) == times_decided(@events(), decision)
+  }
+
+  claim every decision: Decision {
+    every position: Size {
+      times_decided_at(@kept, position, decision) == times_decided_at(@events(), position, decision)
+    }
   }
 }
 

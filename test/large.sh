@@ -19,3 +19,12 @@ test "$(grep -c ' is out: ' calm)" = $((3 * 299))
 test "$(grep '^  .*[:>]' calm)" = "$(grep '^  .*[:>]' stormy)"
 test "$(leaders_and_messages < calm)" = "$(leaders_and_messages < stormy)"
 test "$(grep -c '^message ' stormy)" = "$(tail -n 3 stormy | awk '{ sum += $3 } END { print sum }')"
+
+# The highest loss, with 28 million retries in all.
+"$PROGRAM" $(seq 64 -1 1) --brief --loss 99 | tail -n 4 > lossy
+diff - lossy <<'END'
+                     leader  messages   retries    acks      lost  repeated  ignored  crashes
+Chang-Roberts            64      2144  20053606  216544  20069271     20293   215925     4567
+Hirschberg-Sinclair      64       632   6016503   65371   6021521      6118    65166     1333
+Peterson                 64       256   2364332   25902   2366367      2434    25822      527
+END

@@ -10,10 +10,12 @@ spec fn Cluster.saved_at(self, position: Size) -> Node? {
   if position < @machines.size { @machines[position].saved } else { none }
 }
 
-spec fn Cluster.decision_count(self) -> Int { @events.count(event => event.action is :decides(_)) }
+spec fn Cluster.decision_count(self) -> Int {
+  @trace.events().count(event => event.action is :decides(_))
+}
 
 // In the middle of a step, a node has saved more than the trace shows yet.
-spec fn Cluster.is_between_steps(self) -> Bool { shows_what_is_saved(@events, @machines) }
+spec fn Cluster.is_between_steps(self) -> Bool { shows_what_is_saved(@trace.events(), @machines) }
 
 spec fn Due.is_justified(self, algorithm: Algorithm, ring: Ring) -> Bool {
   @position < ring.size()
@@ -100,17 +102,18 @@ spec fn Cluster.has_timer(self, position: Size, letter: Letter) -> Bool {
 // Only one node can make the decision, and that one does nothing twice.
 proof fn decided_once(cluster: Cluster, decision: Decision) {
   require cluster.is_between_steps() and decision.subject() is not none
-  claim times_decided(cluster.events, decision) <= 1
+  claim times_decided(cluster.trace.events(), decision) <= 1
 
-  if cluster.events.first_where(event => event.action == :decides(decision)) is some(first) {
-    prove every event in cluster.events {
+  if cluster.trace.events().first_where(event => event.action == :decides(decision))
+      is some(first) {
+    prove every event in cluster.trace.events() {
       if event.action == :decides(decision) { event.position == first.position }
     } by {
       decision.is_made_at_one_seat(cluster.seat(first.position), event.position)
     }
 
-    prove times_decided(cluster.events, decision)
-      == times_decided_at(cluster.events, first.position, decision)
+    prove times_decided(cluster.trace.events(), decision)
+      == times_decided_at(cluster.trace.events(), first.position, decision)
     if cluster.saved_at(first.position) is some(node) {
       node.decides_once(cluster.seat(first.position), decision)
     }
@@ -121,7 +124,7 @@ proof fn has_started(cluster: Cluster, position: Size) {
   require cluster.is_between_steps() and cluster.saved_at(position) is not none
 
   spec start = Decision.runs(cluster.ring.numbers[position], 1)
-  claim times_decided(cluster.events, start) >= 1
+  claim times_decided(cluster.trace.events(), start) >= 1
 }
 
 proof fn is_heard(cluster: Cluster, position: Size, letter: Letter) {
@@ -143,14 +146,14 @@ spec fn Machine.knows_the_leader(self) -> Bool {
 proof fn all_announce_once(cluster: Cluster) {
   require cluster.is_between_steps()
   require every machine in cluster.machines { machine.knows_the_leader() }
-  claim cluster.events.count(event => event.action.is_announcement()) == cluster.ring.size()
+  claim cluster.trace.events().count(event => event.action.is_announcement()) == cluster.ring.size()
 
   each_announces_once(cluster, cluster.ring.size())
-  prove every event in cluster.events {
+  prove every event in cluster.trace.events() {
     if event.action is :sends(_, _) { event.position < cluster.ring.size() }
   } by {
     if event.action is :sends(letter, _) {
-      prove times_sent(cluster.events, event.position, letter) >= 1
+      prove times_sent(cluster.trace.events(), event.position, letter) >= 1
     }
   }
 }
@@ -160,20 +163,21 @@ proof fn each_announces_once(cluster: Cluster, end: Size) {
   require cluster.is_between_steps() and end <= cluster.ring.size()
   require every machine in cluster.machines { machine.knows_the_leader() }
   decreases end
-  claim announcements_before(cluster.events, end) == end
+  claim announcements_before(cluster.trace.events(), end) == end
 
   if end > 0 and cluster.saved_at(end - 1) is some(node) {
     each_announces_once(cluster, end - 1)
     node.announces_once(cluster.seat(end - 1))
     if node.announcement() is some(own) {
-      prove every event in cluster.events {
+      prove every event in cluster.trace.events() {
         if event.position == end - 1 and event.action is :sends(letter, _) {
           node.has_posted(letter)
         }
       }
 
-      prove announcements_before(cluster.events, end)
-        == announcements_before(cluster.events, end - 1) + times_sent(cluster.events, end - 1, own)
+      prove announcements_before(cluster.trace.events(), end)
+        == announcements_before(cluster.trace.events(), end - 1)
+          + times_sent(cluster.trace.events(), end - 1, own)
     }
   }
 }

@@ -34,25 +34,32 @@ spec fn Register.shows(self, position: Size, decision: Decision) -> Bool {
 }
 
 proof fn Campaign.is_as_fair_as_the_trace(self, election: Election, phase: Phase) {
-  require @agrees_with(election.events, phase)
+  require @agrees_with(election.trace.events(), phase)
   claim @is_fair(election.ring)
 
-  prove times_decided_at(election.events, @origin, :runs(@candidate, phase)) > 0
+  prove times_decided_at(election.trace.events(), @origin, :runs(@candidate, phase)) > 0
 
   if @outcome is some(:stopped(stops)) {
     prove every stop in stops {
-      times_decided_at(election.events, stop.position, :stops(@candidate, phase, stop.direction))
-        > 0
+      times_decided_at(
+        election.trace.events(),
+        stop.position,
+        :stops(@candidate, phase, stop.direction),
+      ) > 0
     }
 
     prove times_decided_at(
-      election.events,
+      election.trace.events(),
       stops[0].position,
       :stops(@candidate, phase, stops[0].direction),
     ) > 0
     prove election.algorithm != :peterson
     prove @origin == home(election.ring, @candidate)
   } else if @outcome is some(:rejected(judge, behind, ahead)) {
-    prove times_decided_at(election.events, judge, :rejects(@candidate, phase, behind, ahead)) > 0
+    prove times_decided_at(
+      election.trace.events(),
+      judge,
+      :rejects(@candidate, phase, behind, ahead),
+    ) > 0
   }
 }
