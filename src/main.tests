@@ -511,3 +511,34 @@ test "without --trace, the memory that's enough with no faults is enough with an
     expect run_command("{command} {faults}").exit_code == 0
   })
 }
+
+const held_nomination: [u8] = embed "../test/traces/held_nomination.txt"
+const held_through_crashes: [u8] = embed "../test/traces/held_through_crashes.txt"
+const held_both_ways: [u8] = embed "../test/traces/held_both_ways.txt"
+const held_without_faults: [u8] = embed "../test/traces/held_without_faults.txt"
+
+fn expect_trace(arguments: Str, expected: [u8]) {
+  expect_report("{arguments} --brief --trace", expected.utf8() else panic("a sample is text"))
+}
+
+test "a node holds its own nomination, and wins when it's released" with scenarios {
+  expect_trace("3 7 1 8 2 -a chang-roberts", held_nomination)
+}
+
+test "held messages outlast a crash, and are released lowest first" with scenarios {
+  expect_trace(
+    "4 3 2 1 -a chang-roberts --loss 20 --repeat 30 --crash 15 --seed 220",
+    held_through_crashes,
+  )
+}
+
+test "messages are held in both directions" with scenarios {
+  expect_trace(
+    "2 3 1 -a hirschberg-sinclair --loss 20 --repeat 10 --crash 0 --seed 432",
+    held_both_ways,
+  )
+}
+
+test "a message can be held even with no faults" with scenarios {
+  expect_trace("3 1 2 -a peterson --textbook {no_faults} --seed 5", held_without_faults)
+}
