@@ -542,3 +542,58 @@ test "messages are held in both directions" with scenarios {
 test "a message can be held even with no faults" with scenarios {
   expect_trace("3 1 2 -a peterson --textbook {no_faults} --seed 5", held_without_faults)
 }
+
+// Works out a trace's waits from the order of its `received` lines, ignoring any that it shows.
+fn with_waits(lines: [Str]) -> List<Text> {
+  var expected = List<Text>()
+  var links = Map<Text, Map<Int, Text>>()  // what has come on each link, by its serial
+  for line in lines {
+    if line.starts_with("released ") { continue }
+    if not line.starts_with("received ") {
+      expected.push(line)
+      continue
+    }
+
+    plain = line.cut_text(", and holds it").0
+    (time_and_node, some(letter)) =
+      plain.trim_prefix("received ").cut_text(" gets ") else panic("a node gets a letter")
+    (way, some(rest)) = letter.cut('#') else panic("a letter has a tag")
+    serial = rest.cut(' ').0.to_int() else panic("a tag has a serial")
+    node = time_and_node.cut_last(' ').1 else panic("a line has its node")
+    edit come = links.get_or_insert("{way} to {node}", Map())
+    come[serial] = letter
+
+    var first_gap = 0
+    while come.has(first_gap) { first_gap += 1 }
+    if first_gap < serial {
+      expected.push("{plain}, and holds it, as {way}#{first_gap} hasn't come")
+    } else {
+      expected.push(plain)
+      for later in serial + 1..first_gap {
+        held = come.get(later) else panic("it's before the first gap")
+        expected.push("released {time_and_node} takes up {held}")
+      }
+    }
+  }
+
+  expected
+}
+
+test "a trace shows every wait, and releases each held message once, when its turn comes" (
+  algorithm: Algorithm,
+  first: i8,
+  others: [i8; 7],
+  loss: Rate,
+  repeat: Rate,
+  crash: Rate,
+  seed: Int,
+) with scenarios {
+  faults = "--loss {loss} --repeat {repeat} --crash {crash} --seed {seed}"
+  with_tool(() => {
+    output = traced_report(algorithm, model.ring_numbers(first, others), faults)
+    lines = output.lines()
+    expect lines.join("\n") == with_waits(lines).join("\n")
+    expect lines.count(line => line.starts_with("released "))
+      == lines.count(line => line.contains(", and holds it, "))
+  })
+}
