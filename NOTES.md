@@ -24,6 +24,7 @@
 12. `--trace` changes no figure in a report, and each figure in the costs equals its lines in the trace.
 13. Without `--trace`, memory may grow with the ring and its protocol messages, but not with the retries,
     acks, repeats or crashes. That goes for surveys and for plain runs.
+14. Every held message is released exactly once, after all the earlier messages on its link have come.
 
 ## Other rules
 - A ring has one node or more. Its numbers are any integers, all different. A lone node elects itself.
@@ -54,6 +55,8 @@
 - A run goes on until every message is acknowledged, and its totals include all of that.
 - The algorithms always run in the same order, each from the same seed. So one's report is the same
   whether or not the others run.
+- `released` lines come straight after the `received` line that ends the wait. A message that's `missed`
+  hasn't come, so it's not held and ends no wait.
 - An ack that arrives has no line in the trace, so a crash while handling one may seem to have no cause.
 - A survey's sizes are 1 to 1000, all different, and reported in the order given. Size n uses the
   numbers 1 to n, with n first.

@@ -35,6 +35,23 @@ The report ends with a table of costs. Each count in it is of lines in `--trace`
 | ignored | Messages that came to a node that already had them | start with `ignored` |
 | crashes | Crashes of any node | start with `crash` |
 
+### When a message has to wait
+Packets can overtake each other, even with no faults, but a node acts on each link's messages in the order
+that they were sent. `cw#2` is the third that its sender sent clockwise. If it comes before `cw#0` or `cw#1`,
+the node saves it, acks it and holds it, and the line names the lowest message that's missing. When the last
+of those comes, each held message whose turn it is gets a `released` line, lowest first, and the node's
+decisions follow. So in `3 7 1 8 2 -a chang-roberts --trace`, it's node 8's own nomination that elects it:
+
+    received t=17   node 8 gets cw#2 nomination(8) from node 1, and holds it, as cw#1 hasn't come
+    ...
+    received t=19   node 8 gets cw#1 nomination(7) from node 1
+    released t=19   node 8 takes up cw#2 nomination(8) from node 1
+    decision t=19   node 8 stops the lower candidate 7 going clockwise in phase 1
+    decision t=19   node 8 sees 8 come all the way around, and announces that 8 is the leader
+
+A held message outlasts a crash, and a repeat of it is `ignored`. Waiting adds to no column of the costs.
+
+### Memory
 Without `--trace`, heavy faults cost time and not memory. Chang-Roberts's worst case on 1,000 nodes takes
 under 40 MB, at the default rates or with `--loss 90`. **With `--trace`, a run near 99% loss can take
 gigabytes,** since it holds every line until its election ends.
@@ -161,6 +178,7 @@ If one of these checks failed, the program would panic.
   nodes, and on generated ones. So are the printed drawings, totals and verdicts, on generated rings.
 - That the network does what the trace says: each `message` or `retry` arrives once, twice or never,
   as its line says, and nothing is resent without a line.
+- That a trace shows each wait, and releases each held message once, in its turn (14).
 - That a node does nothing while it's down.
 - The other words of the explanations and the trace, and the table's other columns.
 - That a survey tries the right rings: each one once and in order, for every size up to 8, and above

@@ -200,7 +200,7 @@ fn Cluster.deliver(edit self, position: Size, packet: Packet) {
   if crash == :before_saving {
     @record(position, :misses(packet))
   } else if packet is :letter(letter) {
-    @record(position, if output.is_repeat { :ignores(letter) } else { :receives(letter) })
+    @record_arrival(position, letter, output)
   }
 
   @finish_step(position, node, output, crash)
@@ -302,6 +302,20 @@ fn Cluster.crash(edit self, position: Size, point: Crash) {
   @machines[position].is_up = false
   @machines[position].crashes += 1
   @agenda.add(@dice.downtime(), Due { position, cause: :power_up })
+}
+
+fn Cluster.record_arrival(edit self, position: Size, letter: Letter, output: Output) {
+  claim @decision_count() == (old self).decision_count()
+  claim adds_sends((old @trace).events(), @trace.events(), position, [])
+  claim adds_decisions((old @trace).events(), @trace.events(), position, [])
+
+  if output.is_repeat { return @record(position, :ignores(letter)) }
+  if output.awaited is some(awaited) {
+    return @record(position, :holds(letter.direction, letter.serial, letter.message, awaited))
+  }
+
+  @record(position, :receives(letter))
+  for held in output.released { @record(position, :releases(held)) }
 }
 
 fn Cluster.record_decisions(edit self, position: Size, decisions: [Decision]) {

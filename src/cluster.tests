@@ -17,6 +17,20 @@ fn decisions(election: Election) -> Map<(Size, Decision), Int> {
   counts
 }
 
+// The letter, if the action has a `received` line.
+fn Action.received(self) -> Letter? {
+  match self {
+    :receives(letter) => letter
+    :holds(direction, serial, message, _) => Letter { direction, serial, message }
+    else => none
+  }
+}
+
+// The letter, if one reached the node, whatever the node did with it.
+fn Action.arrived(self) -> Letter? {
+  if self is :ignores(letter) | :misses(:letter(letter)) { letter } else { @received() }
+}
+
 // Each link's `message` lines count up from 0. Only those letters are retried, and each is received
 // once, by the neighbor that it was sent to.
 fn expect_one_line_for_each_message(election: Election) {
@@ -30,12 +44,11 @@ fn expect_one_line_for_each_message(election: Election) {
         sent.add((event.position, letter))
       }
       :retries(letter, _) => expect sent.has((event.position, letter))
-      :receives(letter) => {
+      else => if event.action.received() is some(letter) {
         sender = election.ring.neighbor(event.position, letter.direction.opposite)
         expect sent.has((sender, letter)) and not received.has((sender, letter))
         received.add((sender, letter))
       }
-      else => {}
     }
   }
 
@@ -57,12 +70,11 @@ fn expect_arrivals_match_fates(election: Election) {
         receiver = election.ring.neighbor(event.position, letter.direction)
         on_its_way.get_or_insert((receiver, letter), 0) += copies(fate)
       }
-      :receives(letter) | :ignores(letter) | :misses(:letter(letter)) => {
+      else => if event.action.arrived() is some(letter) {
         edit left = on_its_way.get_or_insert((event.position, letter), 0)
         expect left > 0
         left -= 1
       }
-      else => {}
     }
   }
 
@@ -79,7 +91,7 @@ fn expect_unharmed(algorithm: Algorithm, numbers: [Int], faults: Faults, seed: I
   totals = election.trace.totals(:everything)
   expect totals.messages == model.message_total(algorithm, numbers)
   expect totals.announcements == numbers.size
-  expect election.trace.kept.count(event => event.action is :receives(_)) == totals.messages
+  expect election.trace.kept.count(event => event.action.received() is not none) == totals.messages
 }
 
 test "faults change no decision and no message total" (

@@ -37,6 +37,8 @@ table label(action: Action) -> Str {
   :retries(_, _)      => "retry   "
   :acknowledges(_, _) => "ack     "
   :receives(_)        => "received"
+  :holds(_, _, _, _)  => "received"
+  :releases(_)        => "released"
   :ignores(_)         => "ignored "
   :misses(_)          => "missed  "
   :decides(_)         => "decision"
@@ -50,6 +52,12 @@ fn describe(ring: Ring, position: Size, action: Action) -> Text {
     :retries(letter, fate) => "resends {outgoing(ring, position, :letter(letter), fate)}"
     :acknowledges(ack, fate) => "sends {outgoing(ring, position, :ack(ack), fate)}"
     :receives(letter) => "gets {incoming(ring, position, :letter(letter))}"
+    :holds(direction, serial, message, awaited) => {
+      letter = Letter { direction, serial, message }
+      reason = "{tag(direction, awaited)} hasn't come"
+      "gets {incoming(ring, position, :letter(letter))}, and holds it, as {reason}"
+    }
+    :releases(letter) => "takes up {incoming(ring, position, :letter(letter))}"
     :ignores(letter) => "already has {incoming(ring, position, :letter(letter))}"
     :misses(packet) => "misses {incoming(ring, position, packet)}"
     :decides(decision) => describe_decision(decision)

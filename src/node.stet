@@ -28,7 +28,9 @@ pub fn Packet.direction(self) -> Direction {
 
 // What a node does in one step. None of it may leave the node until the node has been saved.
 pub data Output {
-  is_repeat: Bool = false,  // The packet was a letter that the node already had.
+  is_repeat: Bool = false,      // The packet was a letter that the node already had.
+  awaited: Serial? = none,      // The letter is held, and this is the lowest that it's waiting for.
+  released: List<Letter> = [],  // the held letters whose wait it has ended, lowest first
   decisions: List<Decision> = [],
   letters: List<Letter> = [],
   ack: Ack? = none,
@@ -137,7 +139,13 @@ fn Node.receive_letter(edit self, letter: Letter) -> Output {
 
   // A repeat is acknowledged too, since it may mean that the first ack was lost.
   var output = Output { is_repeat: @has_seen(letter), ack: letter.ack() }
+  due = @lane(letter.direction).inbox.delivered
+  if not output.is_repeat and letter.serial > due { output.awaited = due }
   ready = @lane(letter.direction).inbox.accept(letter.serial, letter.message)
+  for index in 1..ready.size {
+    output.released.push(Letter { ..letter, serial: due + index, message: ready[index] })
+  }
+
   for index, message in ready {
     invariant @decisions() == (old self).decisions() + output.decisions
     invariant every send: Send {

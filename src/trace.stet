@@ -3,9 +3,10 @@ import ./agenda { Tick }
 import ./faults { Crash, Fate }
 import ./history { History }
 import ./lineup
+import ./link { Serial }
 import ./node { Ack, Letter, Packet }
-import ./protocol { Decision, Phase }
-import ./ring { Number, Ring }
+import ./protocol { Decision, Message, Phase }
+import ./ring { Direction, Number, Ring }
 import ./seat { Seat, highest }
 import ./voter { Algorithm }
 
@@ -14,8 +15,12 @@ pub type Action =
   | retries(Letter, Fate)
   | acknowledges(Ack, Fate)
   | receives(Letter)
-  | ignores(Letter)  // The node already had it.
-  | misses(Packet)   // The node was down, or crashed before it saved.
+  // It's received, but an earlier letter hasn't come. The letter is in parts, since a whole one
+  // beside `awaited` would make every event larger.
+  | holds(Direction, Serial, Message, awaited: Serial)
+  | releases(Letter)  // A held letter's turn has come.
+  | ignores(Letter)   // The node already had it.
+  | misses(Packet)    // The node was down, or crashed before it saved.
   | decides(Decision)
   | crashes(Crash)
   | restarts

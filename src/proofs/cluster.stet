@@ -175,6 +175,12 @@ proof fn each_announces_once(cluster: Cluster, end: Size) {
         }
       }
 
+      prove every event in cluster.trace.events() {
+        if event.position == end - 1 {
+          event.action.is_announcement() == (event.action is :sends(sent, _) and sent == own)
+        }
+      }
+
       prove announcements_before(cluster.trace.events(), end)
         == announcements_before(cluster.trace.events(), end - 1)
           + times_sent(cluster.trace.events(), end - 1, own)
