@@ -17,6 +17,39 @@ test "a ring needs nodes with different numbers" with scenarios {
   })
 }
 
+const number_rule =
+  "a node's number must be an integer from -9223372036854775808 to 9223372036854775807"
+
+test "a refused node number is named" with scenarios {
+  (arguments, word) = each(
+    ("3 99999999999999999999 2", "99999999999999999999"),
+    ("3 1.5 2", "1.5"),
+    ("4 4.5 6", "4.5"),
+    ("9223372036854775808", "9223372036854775808"),
+    ("1 -9223372036854775809", "-9223372036854775809"),
+    ("-- 4 --survey", "--survey"),
+  )
+
+  with_tool(() => {
+    expect run_command(arguments) == refusal("{number_rule}, not {word}")
+  })
+}
+
+test "the highest and lowest numbers are accepted" with scenarios {
+  expected = """
+    Ring, clockwise: 9223372036854775807 -9223372036854775808
+    Faults: loss 10%, repeat 10%, crash 2%, seed 1
+
+    == Costs ==
+                                      leader  messages  retries  acks  lost  repeated  ignored  crashes
+    Chang-Roberts        9223372036854775807         5        4     7     2         2        2        1
+    Hirschberg-Sinclair  9223372036854775807        12        5    14     2         2        2        1
+    Peterson             9223372036854775807         8        2    11     3         3        3        0
+
+    """
+  expect_report("9223372036854775807 -9223372036854775808 --brief", expected)
+}
+
 test "a rate at which no election could end is refused" with scenarios {
   option = each("--loss", "--crash")
   with_tool(() => {

@@ -232,8 +232,6 @@ test "a bad survey is refused by the name of what's wrong, before any report" wi
     ("--survey -3", "a ring size must be 1 to 1000, not -3"),
     ("4 99999999999999999999 --survey", "a ring size must be 1 to 1000, not 99999999999999999999"),
     ("--survey --seed 2 4 4.5 6", "a ring size must be 1 to 1000, not 4.5"),
-    ("4 4.5 6", "NUMBER has to be an integer (see --help)"),
-    ("-- 4 --survey", "NUMBER has to be an integer (see --help)"),
     ("--survey 4 5 4", "the size 4 is given twice"),
     ("--survey 4 --samples 10001", "--samples must be 0 to 10000 (see --help)"),
     ("--survey 9 --samples -1", "--samples must be 0 to 10000 (see --help)"),
