@@ -35,6 +35,45 @@ test "a refused node number is named" with scenarios {
   })
 }
 
+type Slip = too_large(u32) | fraction(u8) | letter | comma(u8) | blank
+type Filler = number | flag | option | joined_option
+
+fn mistyped(number: Int, slip: Slip) -> Text {
+  match slip {
+    :too_large(digits) => "{if number == 0 { 1 } else { number }}{digits.zero_pad(19)}"
+    :fraction(digits) => "{number}.{digits}"
+    :letter => "{number}x"
+    :comma(next) => "{number},{next}"
+    :blank => ""
+  }
+}
+
+test "whatever is wrong with a number, and wherever it is, the refusal names it" (
+  number: Int,
+  slip: Slip,
+  fillers: [Filler; 6],
+  place: u8,
+  is_survey: Bool,
+) with scenarios {
+  word = mistyped(number, slip)
+  var parts = List.filled_by(fillers.size, at => match fillers[at] {
+    :number => "{at + 1}"
+    :flag => "--brief"
+    :option => "--seed {at}"
+    :joined_option => "--loss={at}"
+  })
+
+  if is_survey { parts.push("--survey") }
+  parts.insert(Int(place) % (parts.size + 1), "'{word}'")
+  with_tool(() => {
+    result = run_command(parts.join(" "))
+    expect result.exit_code == 2 and result.stdout == ""
+
+    // An odd word may be in quotes.
+    expect result.stderr.replace("\"", "").ends_with(", not {word}\n")
+  })
+}
+
 test "the highest and lowest numbers are accepted" with scenarios {
   expected = """
     Ring, clockwise: 9223372036854775807 -9223372036854775808
