@@ -27,8 +27,10 @@
 14. Every held message is released exactly once, after all the earlier messages on its link have come.
 
 ## Other rules
-- A ring has one node or more. Its numbers are any integers, all different. A lone node elects itself.
-- A bad command line exits with 2, and runs no election. A rate of 100% is refused.
+- A ring has one node or more. Its numbers are integers from -9223372036854775808 to
+  9223372036854775807, all different. A lone node elects itself.
+- A bad command line exits with 2, and runs no election. A rate of 100% is refused. If a node's number
+  isn't an integer in that range, the refusal names the first such word.
 - Every node is a candidate, and they all start at once. No node knows the ring's size.
 - In Peterson, a candidate is a number, and the node that it names leads. So all three algorithms
   elect the highest node.

@@ -13,6 +13,8 @@ messages apart from retries. A survey compares their costs over many rings.
     tmp/elect 3 7 1 8 2 --loss 40 --repeat 30 --crash 20 --seed 7    # same messages, more retries
     tmp/elect 3 7 1 8 2 -a peterson --trace | grep -c '^message '    # 30, as reported
 
+The numbers are integers from -9223372036854775808 to 9223372036854775807, all different.
+
 `--help` lists the options. Here's one phase of Hirschberg-Sinclair, from the first run. A candidate
 starts at `o`, reaches each `+`, and is eliminated at `x`. The two ends of a row are joined.
 

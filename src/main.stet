@@ -4,7 +4,7 @@ import io
 import ./cluster
 import ./faults { Faults, Percent }
 import ./report
-import ./ring { Number, Ring }
+import ./ring { Number, Ring, RingError }
 import ./selection { Samples, Selection, SizeError }
 import ./survey { Survey }
 import ./survey_report
@@ -54,21 +54,23 @@ fn Options.chosen_algorithms(self) -> List<Algorithm> {
 }
 
 fn main() -> u8 {
-  options = cli.read<Options>("elect") catch e {
-    size = unreadable_size(e) else return cli.report(e)
-    return io.report(2, "elect: {SizeError.invalid(size)}")
-  }
-
+  options = cli.read<Options>("elect") catch e { return refuse(e) }
   if options.survey { run_survey(options) } else { run_ring(options) }
 }
 
-// Finds a survey's size that isn't an Int, since cli's own message wouldn't say which one it is.
-fn unreadable_size(error: cli.Error) -> Text? {
+// Names a node's number or a survey's size that isn't an Int, since cli's own message wouldn't say
+// which one it is.
+fn refuse(error: cli.Error) -> u8 {
+  if "{error.name}" != "NUMBER" { return cli.report(error) }
+  position = error.position else return cli.report(error)
   arguments = Env.args()
-  options_end = arguments.find_where(word => word == "--") else arguments.size
-  is_survey = arguments[..options_end].any(word => word == "--survey")
-  if not is_survey or "{error.name}" != "NUMBER" { return none }
-  "{arguments[try error.position]}"
+  word: Text = "{arguments[position]}"
+  options_end = arguments.find_where(argument => argument == "--") else arguments.size
+  if arguments[..options_end].any(argument => argument == "--survey") {
+    io.report(2, "elect: {SizeError.invalid(word)}")
+  } else {
+    io.report(2, "elect: {RingError.invalid(word)}")
+  }
 }
 
 fn run_ring(options: Options) -> u8 {
