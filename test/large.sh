@@ -28,3 +28,9 @@ Chang-Roberts            64      2144  20053606  216544  20069271     20293   21
 Hirschberg-Sinclair      64       632   6016503   65371   6021521      6118    65166     1333
 Peterson                 64       256   2364332   25902   2366367      2434    25822      527
 END
+
+# A count in a sentence has commas. A node's number doesn't, and nor does a figure in a table.
+"$PROGRAM" $(seq 1000) -a peterson > thousand
+test "$(grep '^Leader: ' thousand)" = 'Leader: node 1000, known to 1,000 of 1,000 nodes'
+grep -q '^Total: 4,000 messages' thousand
+grep -q '^Peterson  *1000  *4000 ' thousand
