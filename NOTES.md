@@ -40,6 +40,8 @@
   announcement's own line ends with `, not counted`. It's left out of each `Total:` line, the `messages`
   column, and a survey's `fewest`, `mean`, `most` and `--list`. Retries, acks and the other columns
   still cover the whole run.
+- A count in a plain run's sentences has commas, as in `1,000 of 1,000 nodes`. Nodes' numbers, tables and
+  surveys have none.
 - The nodes' disks are simulated. A crash is a node's and not the command's, and every crashed node
   comes back with its disk intact.
 - Phases count from 1, so a Hirschberg-Sinclair probe goes up to 2^(phase - 1) hops. Chang-Roberts

@@ -56,7 +56,7 @@ fn print_result(election: Election, counting: Counting) {
   retries = totals.retries.with_noun("retry", "retries")
   remark = if counting == :textbook { ", not counted" } else { "" }
   Console.print("\nAnnouncement: {totals.announcements.with_noun("message", "messages")}{remark}")
-  Console.print("Leader: node {election.leader()}, known to {informed} of {nodes}")
+  Console.print("Leader: node {election.leader()}, known to {informed.with_commas()} of {nodes}")
   Console.print("Total: {totals.messages.with_noun("message", "messages")}, plus {retries}")
 }
 
