@@ -142,6 +142,9 @@ The rules:
   it, and an ack only if the node has saved that the message came. A node restarts with what it saved,
   and the trace shows it resending every message that has no ack yet. When a run ends, every node is
   up, and every message that a node saved has been heard by its neighbor and acknowledged.
+- **A held message is released once, in its turn (14).** The trace shows a message as held just when an
+  earlier one on its link has no `received` line yet, and records the lowest of those. Each held message
+  is released exactly once, after all of them have come, and no other message is released.
 - **Only a higher number eliminates (6).** Chang-Roberts and Hirschberg-Sinclair stop a candidate only at
   the first higher node that it meets. Peterson rejects one only if one of the two candidates beside it in
   that phase is higher. A candidate is eliminated in one phase at most, and starts no later one.
@@ -180,7 +183,7 @@ If one of these checks failed, the program would panic.
   nodes, and on generated ones. So are the printed drawings, totals and verdicts, on generated rings.
 - That the network does what the trace says: each `message` or `retry` arrives once, twice or never,
   as its line says, and nothing is resent without a line.
-- That a trace shows each wait, and releases each held message once, in its turn (14).
+- That `released` lines come straight after the line that ends the wait, and before the step's decisions.
 - That a node does nothing while it's down.
 - The other words of the explanations and the trace, and the table's other columns.
 - That a survey tries the right rings: each one once and in order, for every size up to 8, and above
@@ -203,4 +206,5 @@ If one of these checks failed, the program would panic.
 | selection, survey, survey_report | A survey's rings, its figures and its output |
 | election | A completed election, and its claims. Start here to see what's proved |
 | seat, lineup | Why each decision is the right one for the ring. Start with seat.stet |
+| waits | What the trace has to say of held messages, and why it does |
 | history, proofs/ | What only the proofs remember, and their invariants and lemmas |

@@ -12,6 +12,7 @@ import ./trace {
   times_decided, times_decided_at, times_sent,
 }
 import ./voter { Algorithm }
+import ./waits { arrivals, times_held, times_released }
 
 // What a node runs on. A step works on a copy of what's saved, so a crash leaves only `saved`.
 data Machine { saved: Node? = none, is_up: Bool = false, crashes: Int = 0 }
@@ -84,6 +85,7 @@ pub fn elect(
   while cluster.agenda.next() is some(due) {
     invariant cluster.ring == ring and cluster.algorithm == algorithm and cluster.is_between_steps()
     invariant cluster.is_on_schedule(none) and cluster.trace.detail == detail
+    invariant cluster.shows_waits()
 
     match due.cause {
       :power_up => cluster.power_up(due.position)
@@ -137,6 +139,16 @@ pub fn elect(
     is_heard(cluster, position, letter)
   }
 
+  prove every position: Size {
+    every letter: Letter {
+      times_released(cluster.arrivals(), position, letter)
+        == times_held(cluster.arrivals(), position, letter)
+        <= 1
+    }
+  } by {
+    is_released_once(cluster, position, letter)
+  }
+
   spec saved = cluster.machines
   Election { algorithm, ring, leaders, trace: take cluster.trace, machines: proof_only(saved) }
 }
@@ -148,6 +160,8 @@ fn Machine.node(self) -> read Node {
 fn Cluster.power_up(edit self, position: Size) {
   proved require @is_between_steps() and @is_on_schedule(Due { position, cause: :power_up })
   claim @is_between_steps() and @is_on_schedule(none)
+  proved require @shows_waits()
+  claim @shows_waits()
 
   // A node that has crashed carries on from what it saved, and resends all that it's waiting on.
   claim if (old self).saved_at(position) is some(node) {
@@ -176,6 +190,8 @@ fn Cluster.deliver(edit self, position: Size, packet: Packet) {
   proved require Due { position, cause: :arrival(packet) }.is_genuine(@ring, @machines)
   proved require @is_between_steps() and @is_on_schedule(none)
   claim @is_between_steps() and @is_on_schedule(none)
+  proved require @shows_waits()
+  claim @shows_waits()
 
   // A packet only leads to a decision if it's a new letter, which is then saved as seen.
   claim if @decision_count() != (old self).decision_count() {
@@ -200,6 +216,15 @@ fn Cluster.deliver(edit self, position: Size, packet: Packet) {
   if crash == :before_saving {
     @record(position, :misses(packet))
   } else if packet is :letter(letter) {
+    proof waits.arrival_is_shown(
+      @arrivals(),
+      @agenda.now,
+      position,
+      letter,
+      output,
+      @machines[position].node(),
+      node,
+    )
     @record_arrival(position, letter, output)
   }
 
@@ -210,6 +235,8 @@ fn Cluster.time_out(edit self, position: Size, letter: Letter, crashes: Int) {
   proved require @is_between_steps()
     and @is_on_schedule(Due { position, cause: :timeout(letter, crashes) })
   claim @is_between_steps() and @is_on_schedule(none)
+  proved require @shows_waits()
+  claim @shows_waits()
 
   machine = @machines[position]
   if machine.crashes == crashes and machine.node().awaits_ack(letter) { @retry(position, letter) }
@@ -240,6 +267,13 @@ fn Cluster.finish_step(edit self, position: Size, take node: Node, output: Outpu
   }
 
   claim @is_on_schedule(none)
+
+  // No other node changes, and no letter is shown arriving.
+  claim every other: Size {
+    if other != position { identical(@saved_at(other), (old self).saved_at(other)) }
+  }
+
+  claim @arrivals() == (old self).arrivals()
 
   // Decisions count only if they're saved.
   claim if crash != :before_saving { identical(@saved_at(position), some(old node)) }
@@ -294,6 +328,7 @@ fn Cluster.crash(edit self, position: Size, point: Crash) {
     if due.is_needed(@machines) and due.position != position { @agenda.items().has(due) }
   }
 
+  claim @arrivals() == (old self).arrivals()
   claim @is_between_steps() and @is_on_schedule(none)
   claim identical(@saved_at(position), (old self).saved_at(position))
   claim @decision_count() == (old self).decision_count()
@@ -305,6 +340,8 @@ fn Cluster.crash(edit self, position: Size, point: Crash) {
 }
 
 fn Cluster.record_arrival(edit self, position: Size, letter: Letter, output: Output) {
+  claim @arrivals()
+    == (old self).arrivals() + waits.lines_for(@agenda.now, position, letter, output)
   claim @decision_count() == (old self).decision_count()
   claim adds_sends((old @trace).events(), @trace.events(), position, [])
   claim adds_decisions((old @trace).events(), @trace.events(), position, [])
@@ -315,12 +352,19 @@ fn Cluster.record_arrival(edit self, position: Size, letter: Letter, output: Out
   }
 
   @record(position, :receives(letter))
-  for held in output.released { @record(position, :releases(held)) }
+  for index, held in output.released {
+    invariant @arrivals()
+      == (old self).arrivals()
+        + waits.taking_up(@agenda.now, position, letter, output.released[..index])
+
+    @record(position, :releases(held))
+  }
 }
 
 fn Cluster.record_decisions(edit self, position: Size, decisions: [Decision]) {
   proved require position < @ring.size()
     and every decision in decisions { decision.is_justified(@seat(position)) }
+  claim @arrivals() == (old self).arrivals()
   claim adds_sends((old @trace).events(), @trace.events(), position, [])
   claim adds_decisions((old @trace).events(), @trace.events(), position, decisions)
   claim @decision_count() == (old self).decision_count() + decisions.size
@@ -334,6 +378,7 @@ fn Cluster.record_decisions(edit self, position: Size, decisions: [Decision]) {
 
 // A message counts once it's saved, even if a crash keeps it from leaving.
 fn Cluster.hold_back(edit self, position: Size, letters: [Letter]) {
+  claim @arrivals() == (old self).arrivals()
   claim @decision_count() == (old self).decision_count()
   claim adds_sends((old @trace).events(), @trace.events(), position, letters)
   claim adds_decisions((old @trace).events(), @trace.events(), position, [])
@@ -347,6 +392,7 @@ fn Cluster.hold_back(edit self, position: Size, letters: [Letter]) {
 
 fn Cluster.release(edit self, position: Size, output: Output) {
   proved require @saved_at(position) is some(node) and node.remembers_all(output)
+  claim @arrivals() == (old self).arrivals()
   claim @decision_count() == (old self).decision_count()
   claim adds_sends((old @trace).events(), @trace.events(), position, output.letters)
   claim adds_decisions((old @trace).events(), @trace.events(), position, [])
@@ -370,6 +416,7 @@ fn Cluster.release(edit self, position: Size, output: Output) {
 fn Cluster.retry_all(edit self, position: Size, letters: [Letter]) {
   proved require @saved_at(position) is some(node)
     and every letter in letters { node.awaits_ack(letter) }
+  claim @arrivals() == (old self).arrivals()
   claim adds_sends((old @trace).events(), @trace.events(), position, [])
   claim adds_decisions((old @trace).events(), @trace.events(), position, [])
   claim every letter in letters { @has_timer(position, letter) }

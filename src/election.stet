@@ -19,6 +19,16 @@ pub type Election {
   // Each message that a node saved has exactly one `message` line, and no other letter has any.
   // The same goes for decisions.
   claim shows_what_is_saved(@trace.events(), @machines)
+  // A message is held just when an earlier one on its link hasn't come. It's then released exactly
+  // once, after they all have.
+  claim waits.are_in_turn(arrivals(@trace.events()))
+  claim every position: Size {
+    every letter: Letter {
+      times_released(arrivals(@trace.events()), position, letter)
+        == times_held(arrivals(@trace.events()), position, letter)
+        <= 1
+    }
+  }
   // The announcement takes one message for each node.
   claim @trace.events().count(event => event.action.is_announcement()) == @ring.size()
   // No candidate starts a phase twice, and no probe is stopped or candidate rejected twice.

@@ -56,7 +56,10 @@ pub fn Node.start(algorithm: Algorithm, number: Number) -> (Node, Output) {
     if seat.is_for(algorithm, number) { result.0.is_sound(seat) and result.1.is_justified(seat) }
   }
 
-  claim every letter: Letter { not result.0.has_received(letter) }
+  claim every letter: Letter {
+    not result.0.has_received(letter) and not result.0.has_seen(letter)
+  }
+
   claim every letter: Letter {
     if result.0.awaits_ack(letter) { result.1.letters.has(letter) }
   }
@@ -105,6 +108,12 @@ pub fn Node.receive(edit self, packet: Packet) -> Output {
           and letter.serial == other.serial))
   }
 
+  // It reports each wait that starts or ends.
+  claim if packet is :letter(letter) { result.tells_of_waits(letter, old self, self) }
+  claim if packet is :ack(_) {
+    every other: Letter { @is_holding(other) == (old self).is_holding(other) }
+  }
+
   // It keeps each letter that it has sent until that letter's own ack comes.
   claim every letter: Letter {
     if (old self).awaits_ack(letter) { @awaits_ack(letter) == (packet != :ack(letter.ack())) }
@@ -124,6 +133,7 @@ pub fn Node.receive(edit self, packet: Packet) -> Output {
 }
 
 fn Node.receive_letter(edit self, letter: Letter) -> Output {
+  claim result.tells_of_waits(letter, old self, self)
   claim every sent: Letter {
     @awaits_ack(sent) == ((old self).awaits_ack(sent) or result.letters.has(sent))
   }
@@ -143,6 +153,11 @@ fn Node.receive_letter(edit self, letter: Letter) -> Output {
   if not output.is_repeat and letter.serial > due { output.awaited = due }
   ready = @lane(letter.direction).inbox.accept(letter.serial, letter.message)
   for index in 1..ready.size {
+    invariant output.released.size == index - 1
+    invariant every at, held in output.released {
+      held == Letter { ..letter, serial: due + at + 1, message: ready[at + 1] }
+    }
+
     output.released.push(Letter { ..letter, serial: due + index, message: ready[index] })
   }
 
@@ -281,6 +296,40 @@ pub spec fn Node.has_posted_just(self, letters: [Letter], earlier: Node) -> Bool
 
 pub spec fn Node.has_received(self, letter: Letter) -> Bool {
   @lane(letter.direction).inbox.has_received(letter.serial, letter.message)
+}
+
+// The serial of the letter whose turn is next.
+pub spec fn Node.next_serial(self, direction: Direction) -> Serial {
+  @lane(direction).inbox.delivered
+}
+
+// Whether the letter has come, and is waiting for its turn.
+pub spec fn Node.is_holding(self, letter: Letter) -> Bool {
+  @lane(letter.direction).inbox.early.get(letter.serial) == letter.message
+}
+
+// Whether the output says just what the letter changed in what the node is holding.
+pub spec fn Output.tells_of_waits(self, letter: Letter, before: Node, after: Node) -> Bool {
+  opaque
+  next = before.next_serial(letter.direction)
+  (every other: Letter {
+    after.has_seen(other)
+      == (before.has_seen(other)
+        or (other.direction == letter.direction and other.serial == letter.serial))
+  })
+    and @is_repeat == before.has_seen(letter)
+    and @awaited == (if not @is_repeat and letter.serial > next { some(next) } else { none })
+    and (if @is_repeat or @awaited is not none { @released.is_empty() })
+    and (every at, held in @released {
+      held.direction == letter.direction
+        and held.serial == next + at + 1
+        and before.is_holding(held)
+    })
+    and every other: Letter {
+      after.is_holding(other)
+        == ((before.is_holding(other) and not @released.has(other))
+          or (other == letter and @awaited is not none))
+    }
 }
 
 // Whether the letter has come, and has had its turn with the voter.

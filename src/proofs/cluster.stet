@@ -17,6 +17,14 @@ spec fn Cluster.decision_count(self) -> Int {
 // In the middle of a step, a node has saved more than the trace shows yet.
 spec fn Cluster.is_between_steps(self) -> Bool { shows_what_is_saved(@trace.events(), @machines) }
 
+spec fn Cluster.arrivals(self) -> [Event] { arrivals(@trace.events()) }
+
+spec fn Cluster.shows_waits(self) -> Bool {
+  waits.are_in_turn(@arrivals()) and every position: Size {
+    waits.show_inboxes(@arrivals(), position, @saved_at(position))
+  }
+}
+
 spec fn Due.is_justified(self, algorithm: Algorithm, ring: Ring) -> Bool {
   @position < ring.size()
     and if @cause is :arrival(packet) {
@@ -136,6 +144,20 @@ proof fn is_heard(cluster: Cluster, position: Size, letter: Letter) {
 
   if cluster.saved_at(position) is some(sender) and cluster.saved_at(next) is some(receiver) {
     receiver.has_heard_all_from(cluster.seat(next), sender, letter)
+  }
+}
+
+proof fn is_released_once(cluster: Cluster, position: Size, letter: Letter) {
+  require cluster.shows_waits() and every machine in cluster.machines { machine.is_at_rest() }
+  claim times_released(cluster.arrivals(), position, letter)
+    == times_held(cluster.arrivals(), position, letter)
+    <= 1
+
+  prove waits.show_inboxes(cluster.arrivals(), position, cluster.saved_at(position))
+
+  if cluster.saved_at(position) is some(receiver) {
+    spec from = cluster.ring.neighbor(position, letter.direction.opposite)
+    if cluster.saved_at(from) is some(sender) { receiver.holds_nothing_from(sender, letter) }
   }
 }
 

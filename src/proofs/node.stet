@@ -114,3 +114,22 @@ pub proof fn Node.has_heard_all_from(self, seat: Seat, sender: Node, letter: Let
 
   prove @has_received(Letter { ..letter, message: inbox.history.list()[letter.serial] })
 }
+
+pub proof fn Node.holds_nothing_from(self, sender: Node, letter: Letter) {
+  require every other: Letter {
+    if other.direction == letter.direction {
+      (if sender.has_posted(other) { @has_seen(other) })
+        and (if @has_received(other) { sender.has_posted(other) })
+    }
+  }
+
+  claim not @is_holding(letter)
+
+  spec next = @next_serial(letter.direction)
+  spec posted = sender.lane(letter.direction).outbox.history.list()
+  if next < posted.size {
+    prove @has_seen(Letter { ..letter, serial: next, message: posted[next] })
+  }
+
+  prove not @has_received(letter) or letter.serial < next
+}
