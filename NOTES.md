@@ -1,9 +1,7 @@
 # Notes
 
 ## Open questions about the spec
-- What should `--textbook --trace` show? The ticket doesn't say. An unchanged trace would have more
-  `message` lines than the total, against rule 3. So for now the announcement's lines start with
-  `announce` there, and not `message`. Nothing else in the trace changes.
+None.
 
 ## Rules that must always hold
 1. Every completed election has exactly one leader, and all the nodes know who it is.
@@ -39,7 +37,7 @@
 - With `--textbook`, a report's third line is `Counting: the announcement is left out`, and the
   announcement's own line ends with `, not counted`. It's left out of each `Total:` line, the `messages`
   column, and a survey's `fewest`, `mean`, `most` and `--list`. Retries, acks and the other columns
-  still cover the whole run.
+  still cover the whole run. With `--trace` too, its first tries start with `announce`.
 - A count in a plain run's sentences has commas, as in `1,000 of 1,000 nodes`. Nodes' numbers, tables and
   surveys have none.
 - The nodes' disks are simulated. A crash is a node's and not the command's, and every crashed node
@@ -58,7 +56,8 @@
   every 7 ticks, so it never does unless something was lost or a node crashed.
 - A run goes on until every message is acknowledged, and its totals include all of that.
 - The algorithms always run in the same order, each from the same seed. So one's report is the same
-  whether or not the others run.
+  whether or not the others run. Every ring of a survey runs from that seed too.
+- Heavy loss is slow, with no warning. Rings of every size are drawn unless `--brief` is given.
 - `released` lines come straight after the `received` line that ends the wait. A message that's `missed`
   hasn't come, so it's not held and ends no wait.
 - An ack that arrives has no line in the trace, so a crash while handling one may seem to have no cause.

@@ -171,7 +171,8 @@ If one of these checks failed, the program would panic.
 ## What's only tested
 - That the election is the one that the command line asks for, and that the report prints each of its
   lines, with the leader and the overall totals in the right places.
-- That `--trace` changes nothing else in a report (12), and that without it faults take no memory (13).
+- That `--trace` changes nothing else in a report (12), and that without it, memory doesn't grow with
+  the retries, acks, repeats or crashes (13).
 - That `--textbook` reaches every printed total, and changes nothing in a report beyond what "Counting as
   a textbook does" describes and its `Counting:` line (11).
 - That an election ends, at rates of faults up to 99%.
