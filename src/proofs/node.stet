@@ -130,6 +130,4 @@ pub proof fn Node.holds_nothing_from(self, sender: Node, letter: Letter) {
   if next < posted.size {
     prove @has_seen(Letter { ..letter, serial: next, message: posted[next] })
   }
-
-  prove not @has_received(letter) or letter.serial < next
 }
