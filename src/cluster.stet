@@ -159,9 +159,8 @@ fn Machine.node(self) -> read Node {
 
 fn Cluster.power_up(edit self, position: Size) {
   proved require @is_between_steps() and @is_on_schedule(Due { position, cause: :power_up })
-  claim @is_between_steps() and @is_on_schedule(none)
   proved require @shows_waits()
-  claim @shows_waits()
+  claim @is_between_steps() and @is_on_schedule(none) and @shows_waits()
 
   // A node that has crashed carries on from what it saved, and resends all that it's waiting on.
   claim if (old self).saved_at(position) is some(node) {
@@ -189,9 +188,8 @@ fn Cluster.deliver(edit self, position: Size, packet: Packet) {
   proved require Due { position, cause: :arrival(packet) }.is_justified(@algorithm, @ring)
   proved require Due { position, cause: :arrival(packet) }.is_genuine(@ring, @machines)
   proved require @is_between_steps() and @is_on_schedule(none)
-  claim @is_between_steps() and @is_on_schedule(none)
   proved require @shows_waits()
-  claim @shows_waits()
+  claim @is_between_steps() and @is_on_schedule(none) and @shows_waits()
 
   // A packet only leads to a decision if it's a new letter, which is then saved as seen.
   claim if @decision_count() != (old self).decision_count() {
@@ -228,15 +226,18 @@ fn Cluster.deliver(edit self, position: Size, packet: Packet) {
     @record_arrival(position, letter, output)
   }
 
+  // Nothing has been sent or decided yet.
+  prove adds_sends((old @trace).events(), @trace.events(), position, [])
+    and adds_decisions((old @trace).events(), @trace.events(), position, [])
+  prove @is_between_steps()
   @finish_step(position, node, output, crash)
 }
 
 fn Cluster.time_out(edit self, position: Size, letter: Letter, crashes: Int) {
   proved require @is_between_steps()
     and @is_on_schedule(Due { position, cause: :timeout(letter, crashes) })
-  claim @is_between_steps() and @is_on_schedule(none)
   proved require @shows_waits()
-  claim @shows_waits()
+  claim @is_between_steps() and @is_on_schedule(none) and @shows_waits()
 
   machine = @machines[position]
   if machine.crashes == crashes and machine.node().awaits_ack(letter) { @retry(position, letter) }
