@@ -40,9 +40,9 @@ The report ends with a table of costs. Each count in it is of lines in `--trace`
 ### When a message has to wait
 Packets can overtake each other, even with no faults, but a node acts on each link's messages in the order
 that they were sent. `cw#2` is the third that its sender sent clockwise. If it comes before `cw#0` or `cw#1`,
-the node saves it, acks it and holds it, and the line names the lowest message that's missing. When the last
-of those comes, each held message whose turn it is gets a `released` line, lowest first, and the node's
-decisions follow. So in `3 7 1 8 2 -a chang-roberts --trace`, it's node 8's own nomination that elects it:
+the node saves it, acks it and holds it, and the line names the lowest message that's missing. Once all the
+earlier ones have come, it gets a `released` line. Those go lowest first, and the node's decisions follow.
+So in `3 7 1 8 2 -a chang-roberts --trace`, it's node 8's own nomination that elects it:
 
     received t=17   node 8 gets cw#2 nomination(8) from node 1, and holds it, as cw#1 hasn't come
     ...
