@@ -142,7 +142,7 @@ The rules:
   it, and an ack only if the node has saved that the message came. A node restarts with what it saved,
   and the trace shows it resending every message that has no ack yet. When a run ends, every node is
   up, and every message that a node saved has been heard by its neighbor and acknowledged.
-- **A held message is released once, in its turn (14).** The trace shows a message as held just when an
+- **A held message is released once, in its turn (11).** The trace shows a message as held just when an
   earlier one on its link has no `received` line yet, and records the lowest of those. Each held message
   is released exactly once, after all of them have come, and no other message is released.
 - **Only a higher number eliminates (6).** Chang-Roberts and Hirschberg-Sinclair stop a candidate only at
@@ -156,7 +156,7 @@ The rules:
   the first ring that gives it. The means and `cheapest on` are as described above, with means rounded to
   one decimal and exact halves rounded up. A list of sizes is accepted exactly when it has at least one,
   and they're all different and from 1 to 1000. Choosing the rings is only tested.
-- **`--textbook` leaves out one message for each node (10, and part of 11).** Count one election both
+- **`--textbook` leaves out one message for each node (part of 9).** Count one election both
   ways, and the textbook's message total is lower by exactly the size of the ring. Its retries and other
   counts are the same. That the option changes no leader and no elimination is only tested.
 
@@ -171,10 +171,10 @@ If one of these checks failed, the program would panic.
 ## What's only tested
 - That the election is the one that the command line asks for, and that the report prints each of its
   lines, with the leader and the overall totals in the right places.
-- That `--trace` changes nothing else in a report (12), and that without it, memory doesn't grow with
-  the retries, acks, repeats or crashes (13).
+- That `--trace` changes nothing else in a report (3), and that without it, memory doesn't grow with
+  the retries, acks, repeats or crashes (10).
 - That `--textbook` reaches every printed total, and changes nothing in a report beyond what "Counting as
-  a textbook does" describes and its `Counting:` line (11).
+  a textbook does" describes and its `Counting:` line (9).
 - That an election ends, at rates of faults up to 99%.
 - That faults change no decision and no message total (5).
 - That every candidate but the leader does get eliminated (6), and that the other rows rightly say
@@ -190,7 +190,7 @@ If one of these checks failed, the program would panic.
 - That a survey tries the right rings: each one once and in order, for every size up to 8, and above
   that the fixed ones and even shuffles.
 - That a survey prints what plain runs of its rings report (7), and that the rates change only its retries
-  and the line that states them (9).
+  and the line that states them (5).
 - That up to size 8, no ring costs less than `fewest` or more than `most`, whatever its numbers (8). This
   rests on a cost depending only on how the numbers compare, and not on which comes first. That's tried on
   every order of up to six numbers, and on generated rings of up to eight.
