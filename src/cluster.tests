@@ -1,9 +1,7 @@
 import ./faults { Percent }
+import ./inputs { HeavyRate }
 import ./model
 import ./ring { Direction }
-
-// The rates stop short of 99 only to save time. A test below has the highest ones.
-type Rate = Int where 0 <= it <= 70
 
 const classroom = [3, 7, 1, 8, 2, 6, 4, 5]
 
@@ -98,14 +96,14 @@ test "faults change no decision and no message total" (
   algorithm: Algorithm,
   first: i8,
   others: [i8; 8],
-  loss: Rate,
+  loss: HeavyRate,
   repeat: Percent,
-  crash: Rate,
+  crash: HeavyRate,
   seed: Int,
 ) {
   expect_unharmed(
     algorithm,
-    model.ring_numbers(first, others),
+    inputs.ring_numbers(first, others),
     Faults { loss, repeat, crash },
     seed,
   )

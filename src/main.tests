@@ -1,6 +1,7 @@
 // These tests run the real main on a simulated machine.
 import tasks
 import server/scenarios { CommandResult, run_command }
+import ./inputs { Rate }
 import ./model
 import ./narration
 
@@ -137,8 +138,6 @@ fn messages_in(line: Str) -> Int {
   line.cut_text(" message").0.words().last()?.to_int() else panic("the line has a count")
 }
 
-type Rate = Int where 0 <= it <= 50
-
 test "each reported total equals the lines of its kind in the trace" (
   algorithm: Algorithm,
   first: i8,
@@ -146,7 +145,7 @@ test "each reported total equals the lines of its kind in the trace" (
   rate: Rate,
   seed: u16,
 ) with scenarios {
-  numbers = model.ring_numbers(first, others)
+  numbers = inputs.ring_numbers(first, others)
   faults = "--loss {rate} --repeat {rate} --crash {rate} --seed {seed}"
   with_tool(() => {
     output = traced_report(algorithm, numbers, faults)
@@ -188,7 +187,7 @@ test "the printed trace is all of the election that the options ask for" (
   crash: Rate,
   seed: Int,
 ) with scenarios {
-  ring = Ring(model.ring_numbers(first, others))
+  ring = Ring(inputs.ring_numbers(first, others))
   events = cluster.elect(algorithm, ring, Faults { loss, repeat, crash }, seed, :full).trace.kept
   trace = events.map(event => narration.line(ring, event, :everything)).join("\n")
   faults = "--loss {loss} --repeat {repeat} --crash {crash} --seed {seed}"
@@ -209,7 +208,7 @@ test "--trace adds the trace to a report, and changes nothing else" (
   seed: Int,
   is_textbook: Bool,
 ) with scenarios {
-  numbers = model.ring_numbers(first, others)
+  numbers = inputs.ring_numbers(first, others)
   counting = if is_textbook { "--textbook" } else { "" }
   options = "--loss {loss} --repeat {repeat} --crash {crash} --seed {seed} {counting}"
   with_tool(() => {
@@ -316,7 +315,9 @@ test "each printed row, verdict and start of a phase matches the model, and so d
   seed: u16,
 ) with scenarios {
   faults = "--loss {rate} --repeat {rate} --crash {rate} --seed {seed}"
-  with_tool(() => expect_report_matches_model(algorithm, model.ring_numbers(first, others), faults))
+  with_tool(
+    () => expect_report_matches_model(algorithm, inputs.ring_numbers(first, others), faults)
+  )
 }
 
 test "a ring may have one node, or two, or the most extreme numbers" with scenarios {
@@ -508,7 +509,7 @@ test "--textbook takes a message for each node off the total and the trace, and 
   rate: Rate,
   seed: Int,
 ) with scenarios {
-  numbers = model.ring_numbers(first, others)
+  numbers = inputs.ring_numbers(first, others)
   faults = "--loss {rate} --repeat {rate} --crash {rate} --seed {seed}"
   with_tool(() => {
     (usual, usual_costs) = cut_at_costs(traced_report(algorithm, numbers, faults))
@@ -569,7 +570,7 @@ test "without --trace, the memory that's enough with no faults is enough with an
   crashes: Bool,
   seed: Int,
 ) with scenarios {
-  ring = model.ring_numbers(first, others).map(number => "{number}").join(" ")
+  ring = inputs.ring_numbers(first, others).map(number => "{number}").join(" ")
   subject = match kind {
     :full => ring
     :brief => "{ring} --brief"
@@ -662,7 +663,7 @@ test "a trace shows every wait, and releases each held message once, when its tu
 ) with scenarios {
   faults = "--loss {loss} --repeat {repeat} --crash {crash} --seed {seed}"
   with_tool(() => {
-    output = traced_report(algorithm, model.ring_numbers(first, others), faults)
+    output = traced_report(algorithm, inputs.ring_numbers(first, others), faults)
     lines = output.lines()
     expect lines.join("\n") == with_waits(lines).join("\n")
     expect lines.count(line => line.starts_with("released "))

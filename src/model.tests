@@ -136,18 +136,3 @@ fn peterson(numbers: [Int]) -> List<Attempt> {
     phase += 1
   }
 }
-
-// Makes a ring's numbers from generated ones, which may be empty or have repeats.
-pub fn ring_numbers(first: i8, others: [i8]) -> List<Int> {
-  var numbers: List<Int> = [first]
-  for number in others { _ = numbers.push_unique(number) }
-  numbers
-}
-
-// Every order of the numbers from 1 to `size`.
-pub fn arrangements(size: Int) -> List<List<Int>> {
-  if size == 0 { return [[]] }
-  arrangements(size - 1).flat_map(shorter => {
-    List.filled_by(size, at => shorter[..at] + [size] + shorter[at..])
-  })
-}

@@ -1,4 +1,5 @@
 import random
+import ./inputs
 import ./model
 import ./ring { Ring }
 
@@ -30,7 +31,7 @@ test "no repeat changes a node, however late it is" (
   others: [i8; 4],
   seed: Int,
 ) {
-  ring = Ring(model.ring_numbers(first, others))
+  ring = Ring(inputs.ring_numbers(first, others))
   var rng = random.new(seed)
   var nodes = List<Node>()
   var sent = List<(Size, Letter)>()

@@ -1,5 +1,6 @@
 import ./cluster
 import ./faults { Faults }
+import ./inputs
 import ./model
 import ./ring { Ring }
 import ./voter { Algorithm }
@@ -44,7 +45,7 @@ fn expect_model(algorithm: Algorithm, numbers: [Int], seed: Int) {
 
 test "the phases of every ring of up to five nodes match the model" {
   algorithm = each(Algorithm.all)
-  for seed, numbers in model.arrangements(each(1..=5)) { expect_model(algorithm, numbers, seed) }
+  for seed, numbers in inputs.arrangements(each(1..=5)) { expect_model(algorithm, numbers, seed) }
 }
 
 test "any ring's phases match the model" (
@@ -53,5 +54,5 @@ test "any ring's phases match the model" (
   others: List<i8>,
   seed: Int,
 ) {
-  expect_model(algorithm, model.ring_numbers(first, others), seed)
+  expect_model(algorithm, inputs.ring_numbers(first, others), seed)
 }

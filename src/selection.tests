@@ -1,4 +1,4 @@
-import ./model
+import ./inputs
 
 fn Selection.rings(self) -> List<List<Int>> {
   List.filled_by(@count(), index => copy @ring(index).numbers)
@@ -10,7 +10,7 @@ fn shuffles(size: RingSize, samples: Samples, seed: Int) -> List<List<Int>> {
 
 test "up to size 8, every ring is tried once, in dictionary order" {
   size = each(1..=8)
-  expected = model.arrangements(size).filter(numbers => numbers[0] == size).sorted()
+  expected = inputs.arrangements(size).filter(numbers => numbers[0] == size).sorted()
   expect Selection { size, samples: 5, seed: 1 }.rings() == expected
 }
 

@@ -1,3 +1,4 @@
+import ./inputs { Rate }
 import ./model
 import ./selection { RingSize }
 
@@ -52,7 +53,7 @@ test "the extremes are those of all orders of the numbers, whichever comes first
   size = each(1..=6)
   survey = survey_of(size)
   for column, algorithm in Algorithm.all {
-    totals = model.arrangements(size).map(numbers => {
+    totals = inputs.arrangements(size).map(numbers => {
       cost_of(algorithm, Ring(numbers), Faults {}, 2, :everything).messages
     })
 
@@ -60,8 +61,6 @@ test "the extremes are those of all orders of the numbers, whichever comes first
     expect totals.max() == survey.most(column).messages
   }
 }
-
-type Rate = Int where 0 <= it <= 50
 
 // A survey tries every ring of the numbers from 1 up. This is why that stands for all rings.
 test "a ring of any numbers costs what its ranks do, when they're turned to put the highest first" (

@@ -1,5 +1,6 @@
 // These tests run surveys through the real main, on a simulated machine.
 import server/scenarios { CommandResult, run_command }
+import ./inputs { Rate }
 import ./main
 import ./voter { Algorithm }
 
@@ -312,7 +313,6 @@ fn expected_lines(algorithms: [Algorithm], runs: [PlainRun], averaged: [PlainRun
 // Sizes 5 to 8 have too many rings to run one by one here. test/survey.sh tries size 8.
 type QuickSize = Int where 1 <= it <= 4 or 9 <= it <= 12
 type FewSamples = Int where 0 <= it <= 4
-type Rate = Int where 0 <= it <= 50
 
 test "every figure comes from what plain runs of the rings report" (
   size: QuickSize,

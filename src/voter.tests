@@ -1,5 +1,6 @@
 // These tests connect voters by perfect links, which take their turns in a random order.
 import random
+import ./inputs
 import ./model
 import ./protocol { Decision }
 import ./ring { Ring }
@@ -54,11 +55,11 @@ fn expect_model(algorithm: Algorithm, numbers: [Int], seed: Int) {
 
 test "every ring of up to six nodes matches the model" {
   algorithm = each(Algorithm.all)
-  for seed, numbers in model.arrangements(each(1..=6)) { expect_model(algorithm, numbers, seed) }
+  for seed, numbers in inputs.arrangements(each(1..=6)) { expect_model(algorithm, numbers, seed) }
 }
 
 test "any ring matches the model" (algorithm: Algorithm, first: i8, others: List<i8>, seed: Int) {
-  expect_model(algorithm, model.ring_numbers(first, others), seed)
+  expect_model(algorithm, inputs.ring_numbers(first, others), seed)
 }
 
 test "Chang-Roberts costs 2n - 1 at best and n(n + 1) / 2 at worst, before the announcement" {
