@@ -1,11 +1,13 @@
 // These tests run the real main on a simulated machine.
 import tasks
 import server/scenarios { CommandResult, run_command }
+import ./command_tests/tool {
+  Costs, Report, algorithm_option, counting_option, cut_at_costs, expect_report, fault_options,
+  messages_in, no_faults, operands, report_on, traced_report, with_tool,
+}
 import ./inputs { Rate }
 import ./model
 import ./narration
-
-fn with_tool(scene: fn()) { scenarios.run(main, autostart: false, scene) }
 
 fn refusal(message: Str) -> CommandResult {
   CommandResult { exit_code: 2, stderr: "elect: {message}\n" }
@@ -97,8 +99,6 @@ test "a rate at which no election could end is refused" with scenarios {
   })
 }
 
-const no_faults = "--loss 0 --repeat 0 --crash 0"
-
 test "the costs of all three algorithms are compared" with scenarios {
   expected = """
     Ring, clockwise: 1 2 3
@@ -111,9 +111,7 @@ test "the costs of all three algorithms are compared" with scenarios {
     Peterson                  3        12        0    12     0         0        0        0
 
     """
-  with_tool(() => {
-    expect run_command("1 2 3 {no_faults} --brief") == CommandResult { stdout: expected }
-  })
+  expect_report("1 2 3 {no_faults} --brief", expected)
 }
 
 test "only the chosen algorithms run" with scenarios {
@@ -124,20 +122,6 @@ test "only the chosen algorithms run" with scenarios {
   })
 }
 
-fn report_on(algorithm: Algorithm, numbers: [Int], options: Str) -> Text {
-  operands = numbers.map(number => "{number}").join(" ")
-  run_command("{operands} -a {algorithm.name.replace("_", "-")} {options}").stdout
-}
-
-fn traced_report(algorithm: Algorithm, numbers: [Int], faults: Str) -> Text {
-  report_on(algorithm, numbers, "{faults} --trace")
-}
-
-// The number just before the word "message" in a line.
-fn messages_in(line: Str) -> Int {
-  line.cut_text(" message").0.words().last()?.to_int() else panic("the line has a count")
-}
-
 test "each reported total equals the lines of its kind in the trace" (
   algorithm: Algorithm,
   first: i8,
@@ -146,28 +130,29 @@ test "each reported total equals the lines of its kind in the trace" (
   seed: u16,
 ) with scenarios {
   numbers = inputs.ring_numbers(first, others)
-  faults = "--loss {rate} --repeat {rate} --crash {rate} --seed {seed}"
+  faults = fault_options(Faults { loss: rate, repeat: rate, crash: rate }, seed)
   with_tool(() => {
     output = traced_report(algorithm, numbers, faults)
     lines = output.lines()
-    reported = lines[lines.size - 1].words().filter_map(word => word.to_int())
-    expect reported == [
-      numbers.max() else panic("a ring has a node"),
-      lines.count(line => line.starts_with("message ")),
-      lines.count(line => line.starts_with("retry ")),
-      lines.count(line => line.starts_with("ack ")),
-      lines.count(line => line.ends_with("[lost]")),
-      lines.count(line => line.ends_with("[repeated]")),
-      lines.count(line => line.starts_with("ignored ")),
-      lines.count(line => line.starts_with("crash ")),
-    ]
-    expect reported[1] == model.message_total(algorithm, numbers)
+    costs = cut_at_costs(output).only_costs()
+    expect costs == Costs {
+      leader: numbers.max() else panic("a ring has a node"),
+      messages: lines.count(line => line.starts_with("message ")),
+      retries: lines.count(line => line.starts_with("retry ")),
+      acks: lines.count(line => line.starts_with("ack ")),
+      lost: lines.count(line => line.ends_with("[lost]")),
+      repeated: lines.count(line => line.ends_with("[repeated]")),
+      ignored: lines.count(line => line.starts_with("ignored ")),
+      crashes: lines.count(line => line.starts_with("crash ")),
+    }
+
+    expect costs.messages == model.message_total(algorithm, numbers)
 
     // The report's other message totals agree with the trace too.
     sent = lines.filter(line => line.starts_with("message "))
     announced = sent.count(line => line.contains("announcement("))
     expect lines.filter(line => line.starts_with("Total: ")).map(messages_in) == [sent.size]
-    expect output.contains(", plus {reported[2].with_noun("retry", "retries")}\n")
+    expect output.contains(", plus {costs.retries.with_noun("retry", "retries")}\n")
     expect lines.filter(line => line.starts_with("Announcement: ")).map(messages_in) == [announced]
     for index, heading in lines.filter(line => line.starts_with("Phase ")) {
       phase = ", phase {index + 1}"
@@ -190,7 +175,7 @@ test "the printed trace is all of the election that the options ask for" (
   ring = Ring(inputs.ring_numbers(first, others))
   events = cluster.elect(algorithm, ring, Faults { loss, repeat, crash }, seed, :full).trace.kept
   trace = events.map(event => narration.line(ring, event, :everything)).join("\n")
-  faults = "--loss {loss} --repeat {repeat} --crash {crash} --seed {seed}"
+  faults = fault_options(Faults { loss, repeat, crash }, seed)
   with_tool(() => {
     output = traced_report(algorithm, ring.numbers, faults)
     expect output.contains("Faults: loss {loss}%, repeat {repeat}%, crash {crash}%, seed {seed}\n")
@@ -209,13 +194,11 @@ test "--trace adds the trace to a report, and changes nothing else" (
   is_textbook: Bool,
 ) with scenarios {
   numbers = inputs.ring_numbers(first, others)
-  counting = if is_textbook { "--textbook" } else { "" }
-  options = "--loss {loss} --repeat {repeat} --crash {crash} --seed {seed} {counting}"
+  options = "{fault_options(Faults { loss, repeat, crash }, seed)} {counting_option(is_textbook)}"
   with_tool(() => {
-    traced = traced_report(algorithm, numbers, options)
-    above = traced.cut_text("\n== {algorithm.title}: trace ==\n").0
-    costs = traced.cut_text("\n== Costs ==\n").1 else panic("a report has its costs")
-    expect report_on(algorithm, numbers, options) == "{above}\n== Costs ==\n{costs}"
+    traced = cut_at_costs(traced_report(algorithm, numbers, options))
+    body = traced.body.cut_text("\n\n== {algorithm.title}: trace ==\n").0
+    expect cut_at_costs(report_on(algorithm, numbers, options)) == Report { ..traced, body }
   })
 }
 
@@ -314,7 +297,7 @@ test "each printed row, verdict and start of a phase matches the model, and so d
   rate: Rate,
   seed: u16,
 ) with scenarios {
-  faults = "--loss {rate} --repeat {rate} --crash {rate} --seed {seed}"
+  faults = fault_options(Faults { loss: rate, repeat: rate, crash: rate }, seed)
   with_tool(
     () => expect_report_matches_model(algorithm, inputs.ring_numbers(first, others), faults)
   )
@@ -343,10 +326,6 @@ test "a whole report draws and explains every phase" with scenarios {
     result = run_command("3 7 1 8 2 {no_faults}")
     expect result.exit_code == 0 and result.stdout.bytes == example
   })
-}
-
-fn expect_report(arguments: Str, stdout: Str) {
-  with_tool(() => { expect run_command(arguments) == CommandResult { stdout } })
 }
 
 test "the announcement is counted by default" with scenarios {
@@ -510,24 +489,18 @@ test "--textbook takes a message for each node off the total and the trace, and 
   seed: Int,
 ) with scenarios {
   numbers = inputs.ring_numbers(first, others)
-  faults = "--loss {rate} --repeat {rate} --crash {rate} --seed {seed}"
+  faults = fault_options(Faults { loss: rate, repeat: rate, crash: rate }, seed)
   with_tool(() => {
-    (usual, usual_costs) = cut_at_costs(traced_report(algorithm, numbers, faults))
-    (textbook, costs) = cut_at_costs(traced_report(algorithm, numbers, "{faults} --textbook"))
-    total = usual_costs[1] - numbers.size
-    expect costs == [usual_costs[0], total] + usual_costs[2..]
-    expect textbook == usual.lines().map(line => textbook_line(line, total)).join("\n")
+    usual = cut_at_costs(traced_report(algorithm, numbers, faults))
+    textbook = cut_at_costs(traced_report(algorithm, numbers, "{faults} --textbook"))
+    total = usual.only_costs().messages - numbers.size
+    expect textbook.only_costs() == Costs { ..usual.only_costs(), messages: total }
+    expect textbook.body == usual.body.lines().map(line => textbook_line(line, total)).join("\n")
 
     // The totals still equal their lines in the trace.
-    expect textbook.lines().count(line => line.starts_with("message ")) == total
-    expect textbook.lines().count(line => line.starts_with("announce ")) == numbers.size
+    expect textbook.body.lines().count(line => line.starts_with("message ")) == total
+    expect textbook.body.lines().count(line => line.starts_with("announce ")) == numbers.size
   })
-}
-
-// Returns what's above the costs, and the figures in their one row.
-fn cut_at_costs(output: Str) -> (Text, List<Int>) {
-  (above, some(costs)) = output.cut_text("\n\n== Costs ==\n") else panic("a report has its costs")
-  (above, costs.words().filter_map(word => word.to_int()))
 }
 
 // Runs commands that are stopped if they hold more than this many bytes at once.
@@ -570,14 +543,14 @@ test "without --trace, the memory that's enough with no faults is enough with an
   crashes: Bool,
   seed: Int,
 ) with scenarios {
-  ring = inputs.ring_numbers(first, others).map(number => "{number}").join(" ")
+  ring = operands(inputs.ring_numbers(first, others))
   subject = match kind {
     :full => ring
     :brief => "{ring} --brief"
     :survey => "--survey 3 --list"
   }
 
-  command = "{subject} -a {algorithm.name.replace("_", "-")} --seed {seed}"
+  command = "{subject} {algorithm_option(algorithm)} --seed {seed}"
   faults = "--loss {95 * Int(loses)} --repeat {99 * Int(repeats)} --crash {99 * Int(crashes)}"
   with_memory(64 << 10, () => {
     expect run_command("{command} {no_faults}").exit_code == 0
@@ -661,7 +634,7 @@ test "a trace shows every wait, and releases each held message once, when its tu
   crash: Rate,
   seed: Int,
 ) with scenarios {
-  faults = "--loss {loss} --repeat {repeat} --crash {crash} --seed {seed}"
+  faults = fault_options(Faults { loss, repeat, crash }, seed)
   with_tool(() => {
     output = traced_report(algorithm, inputs.ring_numbers(first, others), faults)
     lines = output.lines()

@@ -1,16 +1,11 @@
 // These tests run surveys through the real main, on a simulated machine.
 import server/scenarios { CommandResult, run_command }
-import ./inputs { Rate }
-import ./main
-import ./voter { Algorithm }
-
-const no_faults = "--loss 0 --repeat 0 --crash 0"
-
-fn with_tool(scene: fn()) { scenarios.run(main.main, autostart: false, scene) }
-
-fn expect_report(arguments: Str, stdout: Str) {
-  with_tool(() => { expect run_command(arguments) == CommandResult { stdout } })
+import ./command_tests/tool {
+  algorithm_option, counting_option, cut_at_costs, expect_report, fault_options, no_faults,
+  with_tool,
 }
+import ./inputs { Rate }
+import ./voter { Algorithm }
 
 test "a survey has a table, and names the rings behind its extremes" with scenarios {
   expected = """
@@ -271,10 +266,12 @@ test "a size's shuffles depend on the seed, and not on the other sizes or option
 data PlainRun { numbers: Text, messages: List<Int>, retries: List<Int> }
 
 fn plain_run(numbers: Str, options: Str) -> PlainRun {
-  output = run_command("{numbers} {options} --brief").stdout
-  table_text = output.cut_text("== Costs ==\n").1 else panic("a report has its costs")
-  rows = table_text.lines()[1..].map(row => row.words().filter_map(word => word.to_int()))
-  PlainRun { numbers, messages: rows.map(row => row[1]), retries: rows.map(row => row[2]) }
+  rows = cut_at_costs(run_command("{numbers} {options} --brief").stdout).costs()
+  PlainRun {
+    numbers,
+    messages: rows.map(row => row.messages),
+    retries: rows.map(row => row.retries),
+  }
 }
 
 fn mean_of(figures: [Int]) -> Text {
@@ -324,9 +321,9 @@ test "every figure comes from what plain runs of the rings report" (
   seed: Int,
   is_textbook: Bool,
 ) with scenarios {
-  choices = chosen.map(algorithm => "-a {algorithm.name.replace("_", "-")}").join(" ")
-  counting = if is_textbook { "--textbook" } else { "" }
-  options = "{choices} {counting} --loss {loss} --repeat {repeat} --crash {crash} --seed {seed}"
+  choices = chosen.map(algorithm_option).join(" ")
+  faults = fault_options(Faults { loss, repeat, crash }, seed)
+  options = "{choices} {counting_option(is_textbook)} {faults}"
   algorithms = Algorithm.all.filter(algorithm => chosen.is_empty() or chosen.has(algorithm))
   with_tool(() => {
     output = run_command("--survey {size} --samples {samples} --list {options}").stdout
@@ -360,11 +357,10 @@ test "the rates change just the retries, and the line that states them" (
   seed: Int,
   is_textbook: Bool,
 ) with scenarios {
-  counting = if is_textbook { "--textbook" } else { "" }
-  command = "--survey {size} --samples {samples} --list --seed {seed} {counting}"
+  command = "--survey {size} --samples {samples} --list {counting_option(is_textbook)}"
   with_tool(() => {
-    calm = run_command("{command} {no_faults}").stdout
-    stormy = run_command("{command} --loss {loss} --repeat {repeat} --crash {crash}").stdout
+    calm = run_command("{command} {no_faults} --seed {seed}").stdout
+    stormy = run_command("{command} {fault_options(Faults { loss, repeat, crash }, seed)}").stdout
     var expected = calm.lines().map(without_retries)
     expected[1] = "Faults: loss {loss}%, repeat {repeat}%, crash {crash}%, seed {seed}"
     expect stormy.lines().map(without_retries) == expected
