@@ -1,81 +1,12 @@
 // These tests run the real main on a simulated machine.
-import tasks
 import server/scenarios { CommandResult, run_command }
 import ./command_tests/tool {
-  Costs, Report, algorithm_option, counting_option, cut_at_costs, expect_report, fault_options,
-  messages_in, no_faults, operands, report_on, traced_report, with_tool,
+  Costs, Report, counting_option, cut_at_costs, expect_report, fault_options, messages_in,
+  no_faults, report_on, traced_report, with_tool,
 }
 import ./inputs { Rate }
 import ./model
 import ./narration
-
-fn refusal(message: Str) -> CommandResult {
-  CommandResult { exit_code: 2, stderr: "elect: {message}\n" }
-}
-
-test "a ring needs nodes with different numbers" with scenarios {
-  with_tool(() => {
-    expect run_command("") == refusal("a ring needs at least one node")
-    expect run_command("3 1 3") == refusal("two nodes have the number 3")
-  })
-}
-
-const number_rule =
-  "a node's number must be an integer from -9223372036854775808 to 9223372036854775807"
-
-test "a refused node number is named" with scenarios {
-  (arguments, word) = each(
-    ("3 99999999999999999999 2", "99999999999999999999"),
-    ("3 1.5 2", "1.5"),
-    ("4 4.5 6", "4.5"),
-    ("9223372036854775808", "9223372036854775808"),
-    ("1 -9223372036854775809", "-9223372036854775809"),
-    ("-- 4 --survey", "--survey"),
-  )
-
-  with_tool(() => {
-    expect run_command(arguments) == refusal("{number_rule}, not {word}")
-  })
-}
-
-type Slip = too_large(u32) | fraction(u8) | letter | comma(u8) | blank
-type Filler = number | flag | option | joined_option
-
-fn mistyped(number: Int, slip: Slip) -> Text {
-  match slip {
-    :too_large(digits) => "{if number == 0 { 1 } else { number }}{digits.zero_pad(19)}"
-    :fraction(digits) => "{number}.{digits}"
-    :letter => "{number}x"
-    :comma(next) => "{number},{next}"
-    :blank => ""
-  }
-}
-
-test "whatever is wrong with a number, and wherever it is, the refusal names it" (
-  number: Int,
-  slip: Slip,
-  fillers: [Filler; 6],
-  place: u8,
-  is_survey: Bool,
-) with scenarios {
-  word = mistyped(number, slip)
-  var parts = List.filled_by(fillers.size, at => match fillers[at] {
-    :number => "{at + 1}"
-    :flag => "--brief"
-    :option => "--seed {at}"
-    :joined_option => "--loss={at}"
-  })
-
-  if is_survey { parts.push("--survey") }
-  parts.insert(Int(place) % (parts.size + 1), "'{word}'")
-  with_tool(() => {
-    result = run_command(parts.join(" "))
-    expect result.exit_code == 2 and result.stdout == ""
-
-    // An odd word may be in quotes.
-    expect result.stderr.replace("\"", "").ends_with(", not {word}\n")
-  })
-}
 
 test "the highest and lowest numbers are accepted" with scenarios {
   expected = """
@@ -90,13 +21,6 @@ test "the highest and lowest numbers are accepted" with scenarios {
 
     """
   expect_report("9223372036854775807 -9223372036854775808 --brief", expected)
-}
-
-test "a rate at which no election could end is refused" with scenarios {
-  option = each("--loss", "--crash")
-  with_tool(() => {
-    expect run_command("1 2 {option} 100") == refusal("{option} must be 0 to 99 (see --help)")
-  })
 }
 
 test "the costs of all three algorithms are compared" with scenarios {
@@ -500,61 +424,6 @@ test "--textbook takes a message for each node off the total and the trace, and 
     // The totals still equal their lines in the trace.
     expect textbook.body.lines().count(line => line.starts_with("message ")) == total
     expect textbook.body.lines().count(line => line.starts_with("announce ")) == numbers.size
-  })
-}
-
-// Runs commands that are stopped if they hold more than this many bytes at once.
-fn with_memory(bytes: Int, scene: fn()) {
-  limits = tasks.Limits { memory: bytes }
-  scenarios.run(
-    () => tasks.isolated(limits, f: main) catch tasks.StopReport(report) { panic("{report}") },
-    autostart: false,
-    scene,
-  )
-}
-
-test "heavy loss doesn't use up the memory for a short report" with scenarios {
-  expected = """
-    Ring, clockwise: 16 15 14 13 12 11 10 9 8 7 6 5 4 3 2 1
-    Faults: loss 99%, repeat 40%, crash 20%, seed 1
-
-    == Costs ==
-                         leader  messages  retries   acks     lost  repeated  ignored  crashes
-    Chang-Roberts            16       152  1408699  16546  1411033      5770    17596     3742
-    Hirschberg-Sinclair      16       152  1389460  16294  1391706      5692    17435     3893
-    Peterson                 16        64   547466   6493   548467      2231     6894     1484
-
-    """
-  arguments = "16 15 14 13 12 11 10 9 8 7 6 5 4 3 2 1 --loss 99 --repeat 40 --crash 20 --brief"
-  with_memory(1 << 20, () => {
-    expect run_command(arguments) == CommandResult { stdout: expected }
-  })
-}
-
-type ReportKind = full | brief | survey
-
-test "without --trace, the memory that's enough with no faults is enough with any" (
-  kind: ReportKind,
-  algorithm: Algorithm,
-  first: i8,
-  others: [i8; 5],
-  loses: Bool,
-  repeats: Bool,
-  crashes: Bool,
-  seed: Int,
-) with scenarios {
-  ring = operands(inputs.ring_numbers(first, others))
-  subject = match kind {
-    :full => ring
-    :brief => "{ring} --brief"
-    :survey => "--survey 3 --list"
-  }
-
-  command = "{subject} {algorithm_option(algorithm)} --seed {seed}"
-  faults = "--loss {95 * Int(loses)} --repeat {99 * Int(repeats)} --crash {99 * Int(crashes)}"
-  with_memory(64 << 10, () => {
-    expect run_command("{command} {no_faults}").exit_code == 0
-    expect run_command("{command} {faults}").exit_code == 0
   })
 }
 

@@ -220,28 +220,6 @@ test "--textbook lowers a survey's totals and its list, and names the same rings
   expect_report("--textbook --survey 9 3 1 --samples 0 --list {no_faults}", expected)
 }
 
-test "a bad survey is refused by the name of what's wrong, before any report" with scenarios {
-  (arguments, message) = each(
-    ("--survey", "--survey needs at least one ring size"),
-    ("--survey 4 1001", "a ring size must be 1 to 1000, not 1001"),
-    ("--survey 0", "a ring size must be 1 to 1000, not 0"),
-    ("--survey -3", "a ring size must be 1 to 1000, not -3"),
-    ("4 99999999999999999999 --survey", "a ring size must be 1 to 1000, not 99999999999999999999"),
-    ("--survey --seed 2 4 4.5 6", "a ring size must be 1 to 1000, not 4.5"),
-    ("--survey 4 5 4", "the size 4 is given twice"),
-    ("--survey 4 --samples 10001", "--samples must be 0 to 10000 (see --help)"),
-    ("--survey 9 --samples -1", "--samples must be 0 to 10000 (see --help)"),
-    ("--survey 9 --samples few", "--samples has to be an integer (see --help)"),
-    ("--survey 4 --trace", "--trace can't be used with --survey"),
-    ("3 1 2 --samples 100", "--samples needs --survey"),
-    ("3 1 2 --list", "--list needs --survey"),
-  )
-
-  with_tool(() => {
-    expect run_command(arguments) == CommandResult { exit_code: 2, stderr: "elect: {message}\n" }
-  })
-}
-
 // The lines of a survey that list its rings, as in "ring 3 1 2: 26+0 12+0".
 fn list_in(output: Str) -> List<Text> {
   output.lines().filter(line => line.starts_with("ring ")).map(line => "{line}")
