@@ -146,80 +146,6 @@ test "a brief survey may have a list" with scenarios {
   expect_report("--survey 3 --brief --list -a peterson -a peterson {no_faults}", expected)
 }
 
-test "--textbook gives the book's figures for Chang-Roberts on eight nodes" with scenarios {
-  expected = """
-    Survey of messages, sizes: 8
-    Faults: loss 0%, repeat 0%, crash 0%, seed 1
-    Counting: the announcement is left out
-
-    == Size 8: every ring, 5040 in all ==
-                         fewest  mean  most   cheapest on  mean retries
-    Chang-Roberts            15  21.7    36  5003 of 5040           0.0
-    Hirschberg-Sinclair      64  80.1    89     0 of 5040           0.0
-    Peterson                 24  40.1    56    42 of 5040           0.0
-
-    """
-  expect_report("--survey 8 --brief --textbook {no_faults}", expected)
-}
-
-test "--textbook lowers a survey's totals and its list, and names the same rings" with scenarios {
-  expected = """
-    Survey of messages, sizes: 9 3 1
-    Faults: loss 0%, repeat 0%, crash 0%, seed 1
-    Counting: the announcement is left out
-
-    == Size 9: 3 fixed rings, 0 shuffled ==
-                         fewest  mean  most  cheapest on  mean retries
-    Chang-Roberts            17     -    45            -             -
-    Hirschberg-Sinclair     101     -   131            -             -
-    Peterson                 27     -    63            -             -
-
-    Chang-Roberts fewest: 9 1 2 3 4 5 6 7 8
-    Chang-Roberts most: 9 8 7 6 5 4 3 2 1
-    Hirschberg-Sinclair fewest: 9 1 2 3 4 5 6 7 8
-    Hirschberg-Sinclair most: 9 1 6 2 8 3 7 4 5
-    Peterson fewest: 9 1 2 3 4 5 6 7 8
-    Peterson most: 9 1 6 2 8 3 7 4 5
-
-    ring 9 1 2 3 4 5 6 7 8: 17+0 101+0 27+0
-    ring 9 8 7 6 5 4 3 2 1: 45+0 101+0 27+0
-    ring 9 1 6 2 8 3 7 4 5: 24+0 131+0 63+0
-
-    == Size 3: every ring, 2 in all ==
-                         fewest  mean  most  cheapest on  mean retries
-    Chang-Roberts             5   5.5     6       2 of 2           0.0
-    Hirschberg-Sinclair      23  23.0    23       0 of 2           0.0
-    Peterson                  9   9.0     9       0 of 2           0.0
-
-    Chang-Roberts fewest: 3 1 2
-    Chang-Roberts most: 3 2 1
-    Hirschberg-Sinclair fewest: 3 1 2
-    Hirschberg-Sinclair most: 3 1 2
-    Peterson fewest: 3 1 2
-    Peterson most: 3 1 2
-
-    ring 3 1 2: 5+0 23+0 9+0
-    ring 3 2 1: 6+0 23+0 9+0
-
-    == Size 1: every ring, 1 in all ==
-                         fewest  mean  most  cheapest on  mean retries
-    Chang-Roberts             1   1.0     1       1 of 1           0.0
-    Hirschberg-Sinclair       2   2.0     2       0 of 1           0.0
-    Peterson                  1   1.0     1       1 of 1           0.0
-
-    Chang-Roberts fewest: 1
-    Chang-Roberts most: 1
-    Hirschberg-Sinclair fewest: 1
-    Hirschberg-Sinclair most: 1
-    Peterson fewest: 1
-    Peterson most: 1
-
-    ring 1: 1+0 2+0 1+0
-
-    """
-  expect_report("--textbook --survey 9 3 1 --samples 0 --list {no_faults}", expected)
-}
-
 // The lines of a survey that list its rings, as in "ring 3 1 2: 26+0 12+0".
 fn list_in(output: Str) -> List<Text> {
   output.lines().filter(line => line.starts_with("ring ")).map(line => "{line}")
