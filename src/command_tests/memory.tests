@@ -1,12 +1,10 @@
 // Without --trace, faults take no memory.
 import tasks
 import server/scenarios { CommandResult, run_command }
-import ../faults { Faults }
 import ../inputs
 import ../main
-import ../ring { Ring }
 import ../voter { Algorithm }
-import ./tool { Costs, algorithm_option, no_faults, operands }
+import ./tool { algorithm_option, no_faults, operands }
 
 // Runs commands that are stopped if they hold more than this many bytes at once.
 fn with_memory(bytes: Int, scene: fn()) {

@@ -2,7 +2,6 @@
 import server/scenarios
 import ../faults { Faults }
 import ../inputs { Rate }
-import ../ring { Ring }
 import ../voter { Algorithm }
 import ./tool {
   Costs, cut_at_costs, expect_report, fault_options, no_faults, traced_report, with_tool,

@@ -1,46 +1,17 @@
-// These tests run the real main on a simulated machine.
-import server/scenarios { CommandResult, run_command }
-import ./command_tests/tool {
-  Costs, expect_report, fault_options, messages_in, no_faults, traced_report, with_tool,
-}
-import ./inputs { Rate }
-import ./model
+// The drawings and explanations say what the model does of each candidate.
+import server/scenarios { run_command }
+import ../faults { Faults }
+import ../inputs { Rate }
+import ../model
+import ../voter { Algorithm }
+import ./tool { fault_options, messages_in, no_faults, traced_report, with_tool }
 
-test "the highest and lowest numbers are accepted" with scenarios {
-  expected = """
-    Ring, clockwise: 9223372036854775807 -9223372036854775808
-    Faults: loss 10%, repeat 10%, crash 2%, seed 1
+const example: [u8] = embed "../../test/example.txt"
 
-    == Costs ==
-                                      leader  messages  retries  acks  lost  repeated  ignored  crashes
-    Chang-Roberts        9223372036854775807         5        4     7     2         2        2        1
-    Hirschberg-Sinclair  9223372036854775807        12        5    14     2         2        2        1
-    Peterson             9223372036854775807         8        2    11     3         3        3        0
-
-    """
-  expect_report("9223372036854775807 -9223372036854775808 --brief", expected)
-}
-
-test "the costs of all three algorithms are compared" with scenarios {
-  expected = """
-    Ring, clockwise: 1 2 3
-    Faults: loss 0%, repeat 0%, crash 0%, seed 1
-
-    == Costs ==
-                         leader  messages  retries  acks  lost  repeated  ignored  crashes
-    Chang-Roberts             3         8        0     8     0         0        0        0
-    Hirschberg-Sinclair       3        26        0    26     0         0        0        0
-    Peterson                  3        12        0    12     0         0        0        0
-
-    """
-  expect_report("1 2 3 {no_faults} --brief", expected)
-}
-
-test "only the chosen algorithms run" with scenarios {
+test "a whole report draws and explains every phase" with scenarios {
   with_tool(() => {
-    output = run_command("1 2 3 -a peterson -a chang-roberts").stdout
-    expect output.contains("Peterson") and output.contains("Chang-Roberts")
-    expect not output.contains("Hirschberg-Sinclair")
+    result = run_command("3 7 1 8 2 {no_faults}")
+    expect result.exit_code == 0 and result.stdout.bytes == example
   })
 }
 
@@ -150,13 +121,4 @@ test "a ring may have one node, or two, or the most extreme numbers" with scenar
   rings: List<List<Int>> = [[low], [high, low], [0, low + 1, high, -1, low, high - 1]]
   (algorithm, numbers) = (each(Algorithm.all), rings[each(0..3)])
   with_tool(() => expect_report_matches_model(algorithm, numbers, "--seed {low}"))
-}
-
-const example: [u8] = embed "../test/example.txt"
-
-test "a whole report draws and explains every phase" with scenarios {
-  with_tool(() => {
-    result = run_command("3 7 1 8 2 {no_faults}")
-    expect result.exit_code == 0 and result.stdout.bytes == example
-  })
 }

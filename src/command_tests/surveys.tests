@@ -1,11 +1,12 @@
-// These tests run surveys through the real main, on a simulated machine.
-import server/scenarios { CommandResult, run_command }
-import ./command_tests/tool {
+// A survey's tables and lists, and how they follow from plain runs.
+import server/scenarios { run_command }
+import ../faults { Faults }
+import ../inputs { Rate }
+import ../voter { Algorithm }
+import ./tool {
   algorithm_option, counting_option, cut_at_costs, expect_report, fault_options, no_faults,
   with_tool,
 }
-import ./inputs { Rate }
-import ./voter { Algorithm }
 
 test "a survey has a table, and names the rings behind its extremes" with scenarios {
   expected = """
