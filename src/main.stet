@@ -2,13 +2,14 @@
 import cli
 import io
 import ./cluster
+import ./conditions { Conditions }
 import ./faults { Faults, Percent }
 import ./report
 import ./ring { Number, Ring, RingError }
-import ./selection { Samples, Selection, SizeError }
+import ./selection { Samples, SizeError }
 import ./survey { Survey }
 import ./survey_report
-import ./trace { Counting, Detail }
+import ./trace { Detail }
 import ./voter { Algorithm }
 
 const default_samples = 100
@@ -39,10 +40,12 @@ Options is cli.Cli {
   samples as "--samples K"
 }
 
-fn Options.faults(self) -> Faults { Faults { loss: @loss, repeat: @repeat, crash: @crash } }
-
-fn Options.counting(self) -> Counting {
-  if @textbook { :textbook } else { :everything }
+fn Options.conditions(self) -> Conditions {
+  Conditions {
+    faults: Faults { loss: @loss, repeat: @repeat, crash: @crash },
+    seed: @seed,
+    counting: if @textbook { :textbook } else { :everything },
+  }
 }
 
 fn Options.detail(self) -> Detail {
@@ -77,15 +80,16 @@ fn run_ring(options: Options) -> u8 {
   if options.samples is not none { return io.report(2, "elect: --samples needs --survey") }
   if options.list { return io.report(2, "elect: --list needs --survey") }
   ring = Ring(options.numbers) catch e { return io.report(2, "elect: {e}") }
-  report.print_setup(ring, options.faults(), options.seed, options.counting())
+  conditions = options.conditions()
+  report.print_setup(ring, conditions)
   if not options.brief { report.print_legend() }
 
   var costs = List<List<Text>>()
   for algorithm in options.chosen_algorithms() {
-    election = cluster.elect(algorithm, ring, options.faults(), options.seed, options.detail())
-    if not options.brief { report.print_phases(election, options.counting()) }
-    if options.trace { report.print_trace(election, options.counting()) }
-    costs.push(report.cost_row(election, options.counting()))
+    election = cluster.elect(algorithm, ring, conditions.faults, conditions.seed, options.detail())
+    if not options.brief { report.print_phases(election, conditions.counting) }
+    if options.trace { report.print_trace(election, conditions.counting) }
+    costs.push(report.cost_row(election, conditions.counting))
   }
 
   report.print_costs(costs)
@@ -98,10 +102,10 @@ fn run_survey(options: Options) -> u8 {
   }
 
   sizes = selection.sizes_of(options.numbers) catch e { return io.report(2, "elect: {e}") }
-  survey_report.print_setup(options.numbers, options.faults(), options.seed, options.counting())
+  survey_report.print_setup(options.numbers, options.conditions())
   for size in sizes {
-    rings = Selection { size, samples: options.samples else default_samples, seed: options.seed }
-    results = Survey(rings, options.chosen_algorithms(), options.faults(), options.counting())
+    samples = options.samples else default_samples
+    results = Survey(size, samples, options.chosen_algorithms(), options.conditions())
     survey_report.print_summary(results)
     if not options.brief { survey_report.print_extremes(results) }
     if options.list { survey_report.print_list(results) }

@@ -1,28 +1,17 @@
-// Prints the elections, and a table that compares their costs.
-import unicode
+// Prints a plain run: its elections, and a table that compares their costs.
 import ./cluster { Election }
+import ./conditions { Conditions }
 import ./drawing { Drawing }
 import ./explanation
-import ./faults { Faults }
+import ./layout { print_heading, print_table }
 import ./narration
 import ./phases
 import ./ring { Ring }
 import ./trace { Counting, messages_in }
 
-pub fn print_setup(ring: Ring, faults: Faults, seed: Int, counting: Counting) {
-  Console.print("Ring, clockwise: {spaced(ring.numbers)}")
-  print_conditions(faults, seed, counting)
-}
-
-// Writes the numbers as a command line takes them.
-pub fn spaced(numbers: [Int]) -> Text { numbers.map(number => "{number}").join(" ") }
-
-pub fn print_conditions(faults: Faults, seed: Int, counting: Counting) {
-  Console.print(
-    "Faults: loss {faults.loss}%, repeat {faults.repeat}%, crash {faults.crash}%, seed {seed}"
-  )
-
-  if counting == :textbook { Console.print("Counting: the announcement is left out") }
+pub fn print_setup(ring: Ring, conditions: Conditions) {
+  Console.print("Ring, clockwise: {layout.spaced(ring.numbers)}")
+  layout.print_conditions(conditions)
 }
 
 pub fn print_legend() { Console.print("\n{drawing.legend}") }
@@ -91,15 +80,3 @@ pub fn cost_row(election: Election, counting: Counting) -> List<Text> {
 }
 
 pub fn print_costs(rows: [List<Text>]) { print_table("Costs", cost_headings, rows) }
-
-// Each row has a name, and then its figures.
-pub fn print_table(title: Str, headings: List<Text>, rows: [List<Text>]) {
-  alignments = List.filled_by(headings.size, column => {
-    if column == 0 { unicode.Align.left } else { unicode.Align.right }
-  })
-
-  print_heading(title)
-  Console.print(unicode.format_table([headings] + rows, alignments).trim_end())
-}
-
-fn print_heading(title: Str) { Console.print("\n== {title} ==") }

@@ -1,9 +1,8 @@
 // What each algorithm costs on the rings of one size, and the figures that sum that up.
 import ./cluster
-import ./faults { Faults }
+import ./conditions { Conditions }
 import ./ring { Ring }
-import ./selection { Selection }
-import ./trace { Counting }
+import ./selection { RingSize, Samples, Selection }
 import ./voter { Algorithm }
 
 // All that's kept of an election, so that a survey holds just one trace at a time.
@@ -18,43 +17,39 @@ pub type Survey {
   claim every row in @costs { row.size == @algorithms.size }
 
 pub fn Survey.new(
-  selection: Selection,
+  size: RingSize,
+  samples: Samples,
   algorithms: [Algorithm],
-  faults: Faults,
-  counting: Counting,
+  conditions: Conditions,
 ) -> Survey {
-  // Every ring is run by every algorithm, with the given rates, seed and way of counting.
-  claim result.selection == selection and result.algorithms == algorithms
+  // Every ring is run by every algorithm, under the given conditions. Their seed also shuffles.
+  claim result.selection == Selection { size, samples, seed: conditions.seed }
+  claim result.algorithms == algorithms
   claim every index, row in result.costs {
     every column, cost in row {
-      cost == cost_of(algorithms[column], selection.ring(index), faults, selection.seed, counting)
+      cost == cost_of(algorithms[column], result.selection.ring(index), conditions)
     }
   }
 
+  selection = Selection { size, samples, seed: conditions.seed }
   var costs = List<List<Cost>>()
   for index in 0..selection.count() {
     ring = selection.ring(index)
-    costs.push(
-      algorithms.map(algorithm => cost_of(algorithm, ring, faults, selection.seed, counting))
-    )
+    costs.push(algorithms.map(algorithm => cost_of(algorithm, ring, conditions)))
   }
 
   Survey { selection, algorithms, costs }
 }
 
-fn cost_of(
-  algorithm: Algorithm,
-  ring: Ring,
-  faults: Faults,
-  seed: Int,
-  counting: Counting,
-) -> Cost {
+fn cost_of(algorithm: Algorithm, ring: Ring, conditions: Conditions) -> Cost {
   // These are the totals that a plain run reports.
-  spec events = cluster.elect(algorithm, ring, faults, seed, :outline).trace.events()
-  claim result.messages == events.count(event => event.is_in_total(counting))
+  spec events =
+    cluster.elect(algorithm, ring, conditions.faults, conditions.seed, :outline).trace.events()
+  claim result.messages == events.count(event => event.is_in_total(conditions.counting))
   claim result.retries == events.count(event => event.action is :retries(_, _))
 
-  totals = cluster.elect(algorithm, ring, faults, seed, :outline).trace.totals(counting)
+  election = cluster.elect(algorithm, ring, conditions.faults, conditions.seed, :outline)
+  totals = election.trace.totals(conditions.counting)
   Cost { messages: totals.messages, retries: totals.retries }
 }
 

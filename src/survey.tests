@@ -1,9 +1,10 @@
+import ./faults { Faults }
 import ./inputs { Rate }
 import ./model
-import ./selection { RingSize }
+import ./trace { Counting }
 
 fn survey_of(size: RingSize, faults: Faults = Faults {}) -> Survey {
-  Survey(Selection { size, samples: 6, seed: 1 }, Algorithm.all, faults, :everything)
+  Survey(size, 6, Algorithm.all, Conditions { faults, seed: 1, counting: :everything })
 }
 
 // A survey of two algorithms with made-up totals, and one retry for every ten messages.
@@ -52,11 +53,10 @@ test "every ring costs the model's messages, whatever the faults" {
 test "the extremes are those of all orders of the numbers, whichever comes first" {
   size = each(1..=6)
   survey = survey_of(size)
+  calm = Conditions { faults: Faults {}, seed: 2, counting: :everything }
   for column, algorithm in Algorithm.all {
-    totals = inputs.arrangements(size).map(numbers => {
-      cost_of(algorithm, Ring(numbers), Faults {}, 2, :everything).messages
-    })
-
+    totals =
+      inputs.arrangements(size).map(numbers => cost_of(algorithm, Ring(numbers), calm).messages)
     expect totals.min() == survey.fewest(column).messages
     expect totals.max() == survey.most(column).messages
   }
@@ -75,6 +75,6 @@ test "a ring of any numbers costs what its ranks do, when they're turned to put 
   highest = ranks.find(numbers.size) else panic("one number is the highest")
   surveyed = Ring(ranks[highest..] + ranks[..highest])
   faults = Faults { loss: rate, repeat: rate, crash: rate }
-  expect cost_of(algorithm, Ring(numbers), faults, seed, counting).messages
-    == cost_of(algorithm, surveyed, Faults {}, 1, counting).messages
+  expect cost_of(algorithm, Ring(numbers), Conditions { faults, seed, counting }).messages
+    == cost_of(algorithm, surveyed, Conditions { faults: Faults {}, seed: 1, counting }).messages
 }

@@ -1,20 +1,19 @@
 // Prints a survey, one size at a time.
-import ./faults { Faults }
-import ./report { spaced }
+import ./conditions { Conditions }
+import ./layout { spaced }
 import ./selection { Selection }
 import ./survey { Survey }
-import ./trace { Counting }
 
-pub fn print_setup(sizes: [Int], faults: Faults, seed: Int, counting: Counting) {
+pub fn print_setup(sizes: [Int], conditions: Conditions) {
   Console.print("Survey of messages, sizes: {spaced(sizes)}")
-  report.print_conditions(faults, seed, counting)
+  layout.print_conditions(conditions)
 }
 
 const headings: List<Text> = ["", "fewest", "mean", "most", "cheapest on", "mean retries"]
 
 pub fn print_summary(results: Survey) {
   rows = List.filled_by(results.algorithms.size, column => summary_row(results, column))
-  report.print_table(title(results.selection), headings, rows)
+  layout.print_table(title(results.selection), headings, rows)
 }
 
 fn title(rings: Selection) -> Text {
