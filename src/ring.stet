@@ -19,14 +19,12 @@ pub spec fn are_distinct(numbers: [Number]) -> Bool {
   }
 }
 
-pub type RingError = empty | invalid(Text) | repeated(Number)
+pub type RingError = empty | repeated(Number)
 
 RingError is Shown {
   fn text(self) -> LogLine {
     match self {
       :empty => "a ring needs at least one node"
-      :invalid(word) =>
-        "a node's number must be an integer from {Int.min_value()} to {Int.max_value()}, not {word}"
       :repeated(number) => "two nodes have the number {number}"
     }
   }
