@@ -2,7 +2,7 @@
 // higher than its own. So only the highest gets home. There's one phase, and nothing to remember.
 import ./protocol { Deed, Message, Reaction, Send }
 import ./ring { Number }
-import ./seat { Seat }
+import ./proofs/seat { Seat }
 
 // See Deed in protocol.stet.
 pub spec fn may_have_done(own: Number, heard: [Send], deed: Deed) -> Bool {

@@ -6,13 +6,13 @@ import ./faults { Crash, Dice, Fate, Faults, retry_delay }
 import ./node { Ack, Letter, Node, Output, Packet }
 import ./protocol { Decision }
 import ./ring { Number, Ring }
-import ./seat { Seat, highest }
+import ./proofs/seat { Seat, highest }
 import ./trace {
   Action, Detail, Event, Totals, Trace, adds_decisions, adds_sends, announcements_before,
   times_decided, times_decided_at, times_sent,
 }
 import ./voter { Algorithm }
-import ./waits { arrivals, times_held, times_released }
+import ./proofs/waits { arrivals, times_held, times_released }
 
 // What a node runs on. A step works on a copy of what's saved, so a crash leaves only `saved`.
 data Machine { saved: Node? = none, is_up: Bool = false, crashes: Int = 0 }
@@ -33,7 +33,7 @@ type Cluster {
   agenda: Agenda<Due> = Agenda(),
   trace: Trace,
 }
-  // Whatever is saved, on its way or on record is justified. See seat.stet.
+  // Whatever is saved, on its way or on record is justified. See proofs/seat.stet.
   claim @machines.size == @ring.size()
   claim every position, machine in @machines {
     if machine.saved is some(node) {

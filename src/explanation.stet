@@ -3,7 +3,7 @@ import ./hirschberg_sinclair
 import ./phases { Campaign }
 import ./protocol { Phase }
 import ./ring { Direction, Number, Ring }
-import ./seat { hops_to }
+import ./proofs/seat { hops_to }
 import ./voter { Algorithm }
 
 pub fn idea(algorithm: Algorithm) -> Str {

@@ -3,10 +3,10 @@
 // replies to go on, so a loser is never told: it just keeps waiting.
 part proofs/hirschberg_sinclair
 
-import ./history { History }
+import ./proofs/history { History }
 import ./protocol { Deed, Message, Phase, Reaction, Send }
 import ./ring { Direction, Number }
-import ./seat { Seat, is_standing, probe_range }
+import ./proofs/seat { Seat, is_standing, probe_range }
 
 pub type Candidacy { phase: Phase = 1, has_one_reply: Bool = false, has_won: Bool = false }
 

@@ -1,6 +1,6 @@
 // The two ends of a one-way link. They turn packets that may be lost, repeated or overtaken into
 // messages that arrive once and in order.
-import ./history { History }
+import ./proofs/history { History }
 import ./protocol { Message }
 
 // A message's place among all that are sent on its link, counting from 0.

@@ -2,11 +2,11 @@
 // It's a plain value, so saving it saves the voter's progress together with the links' records.
 part proofs/node
 
-import ./history { History }
+import ./proofs/history { History }
 import ./link { Inbox, Outbox, Serial }
 import ./protocol { Decision, Deed, Message, Reaction, Send }
 import ./ring { Direction, Number }
-import ./seat { Seat }
+import ./proofs/seat { Seat }
 import ./voter { Algorithm, Voter }
 
 // A protocol message on its way to a neighbor. A retry is the same letter again.
@@ -354,7 +354,7 @@ pub spec fn Node.remembers_all(self, output: Output) -> Bool {
     and (if output.ack is some(ack) { @remembers(:ack(ack)) })
 }
 
-// Whether the letter may arrive at this seat. See seat.stet.
+// Whether the letter may arrive at this seat. See proofs/seat.stet.
 pub spec fn Letter.is_justified(self, seat: Seat) -> Bool {
   @message.is_justified(seat, @direction)
 }

@@ -2,10 +2,10 @@
 // phase, it hears the two candidates that are nearest behind it. If the nearer one is higher than
 // both of its neighbors, the node carries that from then on. Otherwise that candidate is out, and
 // the node becomes a relay. Two neighbors can't both survive, so each phase at least halves them.
-import ./lineup
+import ./proofs/lineup
 import ./protocol { Deed, Message, Phase, Reaction, Send }
 import ./ring { Number }
-import ./seat { Seat }
+import ./proofs/seat { Seat }
 
 pub type Role =
   | awaiting_first(carried: Number, phase: Phase)

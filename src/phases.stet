@@ -4,7 +4,7 @@ part proofs/phases
 import ./cluster { Election }
 import ./protocol { Decision, Message, Phase }
 import ./ring { Direction, Number, Ring }
-import ./seat { home, hops_to, is_unbeaten }
+import ./proofs/seat { home, hops_to, is_unbeaten }
 import ./trace { Event, messages_in, messages_of, times_decided, times_decided_at }
 
 // A higher node, at this position, stopped the candidate as it traveled in this direction.

@@ -1,9 +1,9 @@
 // What the nodes say to each other in an election, and what they conclude from it.
 part proofs/protocol
 
-import ./lineup
+import ./proofs/lineup
 import ./ring { Direction, Number }
-import ./seat { Seat, highest, is_standing, is_unbeaten, probe_range }
+import ./proofs/seat { Seat, highest, is_standing, is_unbeaten, probe_range }
 
 // Phases are counted from 1.
 pub type Phase = Int where it >= 1
@@ -53,7 +53,7 @@ pub spec fn Message.charged_to(self) -> (Number, Phase)? {
   }
 }
 
-// Whether the message may arrive at this seat. See seat.stet.
+// Whether the message may arrive at this seat. See proofs/seat.stet.
 pub spec fn Message.is_justified(self, seat: Seat, direction: Direction) -> Bool {
   match self {
     :nomination(candidate) => direction == :clockwise and seat.is_reached_by(candidate, direction)

@@ -1,13 +1,13 @@
 // The record of an election. Every figure in a report is worked out from it.
 import ./agenda { Tick }
 import ./faults { Crash, Fate }
-import ./history { History }
-import ./lineup
+import ./proofs/history { History }
+import ./proofs/lineup
 import ./link { Serial }
 import ./node { Ack, Letter, Packet }
 import ./protocol { Decision, Message, Phase }
 import ./ring { Direction, Number, Ring }
-import ./seat { Seat, highest }
+import ./proofs/seat { Seat, highest }
 import ./voter { Algorithm }
 
 pub type Action =

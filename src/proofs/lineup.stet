@@ -3,7 +3,7 @@
 // However messages are timed, each phase has one *lineup*: the candidate that each position carries
 // in that phase, which is none for a relay. The highest number is in every lineup, and no number is
 // in one twice. So a candidate that's nearest behind itself is alone, and is the highest.
-import ./ring { Number, Ring }
+import ../ring { Number, Ring }
 import ./seat { Seat, highest, is_between }
 
 pub spec fn lineup(ring: Ring, phase: Int) -> [Number?] {

@@ -3,8 +3,8 @@
 // A node can't see the ring, but its claims can: they hold for every seat that it might be in. Each
 // algorithm says what has to be true of the ring for one of its messages to be *justified* at a
 // seat, and proves that a node which gets only justified messages sends only justified ones.
-import ./ring { Direction, Number, Ring }
-import ./voter { Algorithm }
+import ../ring { Direction, Number, Ring }
+import ../voter { Algorithm }
 
 // A position in a ring, in one algorithm's election.
 pub data Seat { algorithm: Algorithm, ring: Ring, position: Size }
