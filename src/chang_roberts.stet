@@ -1,8 +1,8 @@
 // Chang-Roberts. Each node sends its number clockwise, and passes on only the numbers that are
 // higher than its own. So only the highest gets home. There's one phase, and nothing to remember.
+import ./proofs/seat { Seat }
 import ./protocol { Deed, Message, Reaction, Send }
 import ./ring { Number }
-import ./proofs/seat { Seat }
 
 // See Deed in protocol.stet.
 pub spec fn may_have_done(own: Number, heard: [Send], deed: Deed) -> Bool {

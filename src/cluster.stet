@@ -2,17 +2,19 @@
 part election, proofs/cluster
 
 import ./agenda { Agenda }
+import ./event { Action, Event, justified_is_fair, losses_are_upheld }
 import ./faults { Crash, Dice, Fate, Faults, retry_delay }
 import ./node { Ack, Letter, Node, Output, Packet }
+import ./proofs/lines {
+  adds_decisions, adds_sends, announcements_before, times_decided, times_decided_at, times_sent,
+}
+import ./proofs/seat { Seat, highest }
+import ./proofs/waits { arrivals, times_held, times_released }
 import ./protocol { Decision }
 import ./ring { Number, Ring }
-import ./proofs/seat { Seat, highest }
-import ./trace {
-  Action, Detail, Event, Totals, Trace, adds_decisions, adds_sends, announcements_before,
-  times_decided, times_decided_at, times_sent,
-}
+import ./totals { Totals }
+import ./trace { Detail, Trace }
 import ./voter { Algorithm }
-import ./proofs/waits { arrivals, times_held, times_released }
 
 // What a node runs on. A step works on a copy of what's saved, so a crash leaves only `saved`.
 data Machine { saved: Node? = none, is_up: Bool = false, crashes: Int = 0 }
@@ -104,7 +106,7 @@ pub fn elect(
   }
 
   prove every event in cluster.trace.events() { event.is_fair(ring) } by {
-    trace.justified_is_fair(event, algorithm, ring)
+    justified_is_fair(event, algorithm, ring)
   }
 
   prove every decision: Decision {
@@ -120,7 +122,7 @@ pub fn elect(
   }
 
   proof all_announce_once(cluster)
-  proof trace.losses_are_upheld(cluster.trace.events(), algorithm, ring)
+  proof losses_are_upheld(cluster.trace.events(), algorithm, ring)
 
   prove every position, machine in cluster.machines { machine.is_at_rest() } by {
     prove not Due { position, cause: :power_up }.is_needed(cluster.machines)

@@ -1,9 +1,9 @@
 // Says why each candidate went on or was eliminated.
 import ./hirschberg_sinclair
 import ./phases { Campaign }
+import ./proofs/seat { hops_to }
 import ./protocol { Phase }
 import ./ring { Direction, Number, Ring }
-import ./proofs/seat { hops_to }
 import ./voter { Algorithm }
 
 pub fn idea(algorithm: Algorithm) -> Str {

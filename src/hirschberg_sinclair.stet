@@ -4,9 +4,9 @@
 part proofs/hirschberg_sinclair
 
 import ./proofs/history { History }
+import ./proofs/seat { Seat, is_standing, probe_range }
 import ./protocol { Deed, Message, Phase, Reaction, Send }
 import ./ring { Direction, Number }
-import ./proofs/seat { Seat, is_standing, probe_range }
 
 pub type Candidacy { phase: Phase = 1, has_one_reply: Bool = false, has_won: Bool = false }
 

@@ -1,9 +1,10 @@
 // Puts a trace into words, one line for each event.
+import ./event { Action, Event }
 import ./faults { Crash, Fate }
 import ./node { Letter, Packet }
 import ./protocol { Decision, Message }
 import ./ring { Direction, Ring }
-import ./trace { Action, Counting, Event }
+import ./totals { Counting }
 
 // A line starts with its kind, so that a reader can count the lines behind each total.
 pub fn line(ring: Ring, event: Event, counting: Counting) -> Text {

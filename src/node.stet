@@ -2,11 +2,11 @@
 // It's a plain value, so saving it saves the voter's progress together with the links' records.
 part proofs/node
 
-import ./proofs/history { History }
 import ./link { Inbox, Outbox, Serial }
+import ./proofs/history { History }
+import ./proofs/seat { Seat }
 import ./protocol { Decision, Deed, Message, Reaction, Send }
 import ./ring { Direction, Number }
-import ./proofs/seat { Seat }
 import ./voter { Algorithm, Voter }
 
 // A protocol message on its way to a neighbor. A retry is the same letter again.

@@ -3,9 +3,9 @@
 // both of its neighbors, the node carries that from then on. Otherwise that candidate is out, and
 // the node becomes a relay. Two neighbors can't both survive, so each phase at least halves them.
 import ./proofs/lineup
+import ./proofs/seat { Seat }
 import ./protocol { Deed, Message, Phase, Reaction, Send }
 import ./ring { Number }
-import ./proofs/seat { Seat }
 
 pub type Role =
   | awaiting_first(carried: Number, phase: Phase)

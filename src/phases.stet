@@ -2,10 +2,11 @@
 part proofs/phases
 
 import ./cluster { Election }
+import ./event { Event }
+import ./proofs/lines { messages_in, messages_of, times_decided, times_decided_at }
+import ./proofs/seat { home, hops_to, is_unbeaten }
 import ./protocol { Decision, Message, Phase }
 import ./ring { Direction, Number, Ring }
-import ./proofs/seat { home, hops_to, is_unbeaten }
-import ./trace { Event, messages_in, messages_of, times_decided, times_decided_at }
 
 // A higher node, at this position, stopped the candidate as it traveled in this direction.
 pub data Stop { direction: Direction, position: Size }

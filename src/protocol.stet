@@ -2,8 +2,8 @@
 part proofs/protocol
 
 import ./proofs/lineup
-import ./ring { Direction, Number }
 import ./proofs/seat { Seat, highest, is_standing, is_unbeaten, probe_range }
+import ./ring { Direction, Number }
 
 // Phases are counted from 1.
 pub type Phase = Int where it >= 1

@@ -6,8 +6,9 @@ import ./explanation
 import ./layout { print_heading, print_table }
 import ./narration
 import ./phases
+import ./proofs/lines { messages_in }
 import ./ring { Ring }
-import ./trace { Counting, messages_in }
+import ./totals { Counting }
 
 pub fn print_setup(ring: Ring, conditions: Conditions) {
   Console.print("Ring, clockwise: {layout.spaced(ring.numbers)}")

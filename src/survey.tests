@@ -1,7 +1,7 @@
 import ./faults { Faults }
 import ./inputs { Rate }
 import ./model
-import ./trace { Counting }
+import ./totals { Counting }
 
 fn survey_of(size: RingSize, faults: Faults = Faults {}) -> Survey {
   Survey(size, 6, Algorithm.all, Conditions { faults, seed: 1, counting: :everything })

@@ -2,11 +2,11 @@
 // winner. It expects each neighbor's messages to arrive once and in order.
 import ./chang_roberts
 import ./hirschberg_sinclair
-import ./proofs/history { History }
 import ./peterson
+import ./proofs/history { History }
+import ./proofs/seat { Seat, highest }
 import ./protocol { Deed, Message, Reaction, Send }
 import ./ring { Direction, Number }
-import ./proofs/seat { Seat, highest }
 
 pub table Algorithm   | title: Str {
   chang_roberts       | "Chang-Roberts"

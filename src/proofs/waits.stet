@@ -1,8 +1,8 @@
 // What a trace has to say of the messages that wait their turn. Nothing here runs.
 import ../agenda { Tick }
+import ../event { Event }
 import ../node { Letter, Node, Output }
 import ../ring { Direction }
-import ../trace { Event }
 
 // The trace's `received` and `released` lines, in order.
 pub spec fn arrivals(events: [Event]) -> [Event] {
