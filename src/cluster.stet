@@ -9,7 +9,7 @@ import ./proofs/lines {
   adds_decisions, adds_sends, announcements_before, times_decided, times_decided_at, times_sent,
 }
 import ./proofs/seat { Seat, highest }
-import ./proofs/waits { arrivals, times_held, times_released }
+import ./proofs/waits { inbox_lines, times_held, times_released }
 import ./protocol { Decision }
 import ./ring { Number, Ring }
 import ./totals { Totals }
@@ -143,8 +143,8 @@ pub fn elect(
 
   prove every position: Size {
     every letter: Letter {
-      times_released(cluster.arrivals(), position, letter)
-        == times_held(cluster.arrivals(), position, letter)
+      times_released(cluster.inbox_lines(), position, letter)
+        == times_held(cluster.inbox_lines(), position, letter)
         <= 1
     }
   } by {
@@ -217,7 +217,7 @@ fn Cluster.deliver(edit self, position: Size, packet: Packet) {
     @record(position, :misses(packet))
   } else if packet is :letter(letter) {
     proof waits.arrival_is_shown(
-      @arrivals(),
+      @inbox_lines(),
       @agenda.now,
       position,
       letter,
@@ -271,12 +271,12 @@ fn Cluster.finish_step(edit self, position: Size, take node: Node, output: Outpu
 
   claim @is_on_schedule(none)
 
-  // No other node changes, and no letter is shown arriving.
+  // No other node changes, and no letter is shown as received or released.
   claim every other: Size {
     if other != position { identical(@saved_at(other), (old self).saved_at(other)) }
   }
 
-  claim @arrivals() == (old self).arrivals()
+  claim @inbox_lines() == (old self).inbox_lines()
 
   // Decisions count only if they're saved.
   claim if crash != :before_saving { identical(@saved_at(position), some(old node)) }
@@ -292,9 +292,9 @@ fn Cluster.finish_step(edit self, position: Size, take node: Node, output: Outpu
     @save(position, node)
     @record_decisions(position, output.decisions)
     if crash == :before_sending {
-      @hold_back(position, output.letters)
+      @record_unsent(position, output.letters)
     } else {
-      @release(position, output)
+      @send_output(position, output)
     }
   }
 
@@ -331,7 +331,7 @@ fn Cluster.crash(edit self, position: Size, point: Crash) {
     if due.is_needed(@machines) and due.position != position { @agenda.items().has(due) }
   }
 
-  claim @arrivals() == (old self).arrivals()
+  claim @inbox_lines() == (old self).inbox_lines()
   claim @is_between_steps() and @is_on_schedule(none)
   claim identical(@saved_at(position), (old self).saved_at(position))
   claim @decision_count() == (old self).decision_count()
@@ -343,8 +343,8 @@ fn Cluster.crash(edit self, position: Size, point: Crash) {
 }
 
 fn Cluster.record_arrival(edit self, position: Size, letter: Letter, output: Output) {
-  claim @arrivals()
-    == (old self).arrivals() + waits.lines_for(@agenda.now, position, letter, output)
+  claim @inbox_lines()
+    == (old self).inbox_lines() + waits.lines_for(@agenda.now, position, letter, output)
   claim @decision_count() == (old self).decision_count()
   claim adds_sends((old @trace).events(), @trace.events(), position, [])
   claim adds_decisions((old @trace).events(), @trace.events(), position, [])
@@ -356,8 +356,8 @@ fn Cluster.record_arrival(edit self, position: Size, letter: Letter, output: Out
 
   @record(position, :receives(letter))
   for index, held in output.released {
-    invariant @arrivals()
-      == (old self).arrivals()
+    invariant @inbox_lines()
+      == (old self).inbox_lines()
         + waits.taking_up(@agenda.now, position, letter, output.released[..index])
 
     @record(position, :releases(held))
@@ -367,7 +367,7 @@ fn Cluster.record_arrival(edit self, position: Size, letter: Letter, output: Out
 fn Cluster.record_decisions(edit self, position: Size, decisions: [Decision]) {
   proved require position < @ring.size()
     and every decision in decisions { decision.is_justified(@seat(position)) }
-  claim @arrivals() == (old self).arrivals()
+  claim @inbox_lines() == (old self).inbox_lines()
   claim adds_sends((old @trace).events(), @trace.events(), position, [])
   claim adds_decisions((old @trace).events(), @trace.events(), position, decisions)
   claim @decision_count() == (old self).decision_count() + decisions.size
@@ -380,8 +380,8 @@ fn Cluster.record_decisions(edit self, position: Size, decisions: [Decision]) {
 }
 
 // A message counts once it's saved, even if a crash keeps it from leaving.
-fn Cluster.hold_back(edit self, position: Size, letters: [Letter]) {
-  claim @arrivals() == (old self).arrivals()
+fn Cluster.record_unsent(edit self, position: Size, letters: [Letter]) {
+  claim @inbox_lines() == (old self).inbox_lines()
   claim @decision_count() == (old self).decision_count()
   claim adds_sends((old @trace).events(), @trace.events(), position, letters)
   claim adds_decisions((old @trace).events(), @trace.events(), position, [])
@@ -393,9 +393,9 @@ fn Cluster.hold_back(edit self, position: Size, letters: [Letter]) {
   }
 }
 
-fn Cluster.release(edit self, position: Size, output: Output) {
+fn Cluster.send_output(edit self, position: Size, output: Output) {
   proved require @saved_at(position) is some(node) and node.remembers_all(output)
-  claim @arrivals() == (old self).arrivals()
+  claim @inbox_lines() == (old self).inbox_lines()
   claim @decision_count() == (old self).decision_count()
   claim adds_sends((old @trace).events(), @trace.events(), position, output.letters)
   claim adds_decisions((old @trace).events(), @trace.events(), position, [])
@@ -419,7 +419,7 @@ fn Cluster.release(edit self, position: Size, output: Output) {
 fn Cluster.retry_all(edit self, position: Size, letters: [Letter]) {
   proved require @saved_at(position) is some(node)
     and every letter in letters { node.awaits_ack(letter) }
-  claim @arrivals() == (old self).arrivals()
+  claim @inbox_lines() == (old self).inbox_lines()
   claim adds_sends((old @trace).events(), @trace.events(), position, [])
   claim adds_decisions((old @trace).events(), @trace.events(), position, [])
   claim every letter in letters { @has_timer(position, letter) }

@@ -21,11 +21,11 @@ pub type Election {
   claim shows_what_is_saved(@trace.events(), @machines)
   // A message is held just when an earlier one on its link hasn't come. It's then released exactly
   // once, after they all have.
-  claim waits.are_in_turn(arrivals(@trace.events()))
+  claim waits.are_in_turn(inbox_lines(@trace.events()))
   claim every position: Size {
     every letter: Letter {
-      times_released(arrivals(@trace.events()), position, letter)
-        == times_held(arrivals(@trace.events()), position, letter)
+      times_released(inbox_lines(@trace.events()), position, letter)
+        == times_held(inbox_lines(@trace.events()), position, letter)
         <= 1
     }
   }

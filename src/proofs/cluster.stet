@@ -17,11 +17,11 @@ spec fn Cluster.decision_count(self) -> Int {
 // In the middle of a step, a node has saved more than the trace shows yet.
 spec fn Cluster.is_between_steps(self) -> Bool { shows_what_is_saved(@trace.events(), @machines) }
 
-spec fn Cluster.arrivals(self) -> [Event] { arrivals(@trace.events()) }
+spec fn Cluster.inbox_lines(self) -> [Event] { inbox_lines(@trace.events()) }
 
 spec fn Cluster.shows_waits(self) -> Bool {
-  waits.are_in_turn(@arrivals()) and every position: Size {
-    waits.show_inboxes(@arrivals(), position, @saved_at(position))
+  waits.are_in_turn(@inbox_lines()) and every position: Size {
+    waits.show_inboxes(@inbox_lines(), position, @saved_at(position))
   }
 }
 
@@ -149,11 +149,11 @@ proof fn is_heard(cluster: Cluster, position: Size, letter: Letter) {
 
 proof fn is_released_once(cluster: Cluster, position: Size, letter: Letter) {
   require cluster.shows_waits() and every machine in cluster.machines { machine.is_at_rest() }
-  claim times_released(cluster.arrivals(), position, letter)
-    == times_held(cluster.arrivals(), position, letter)
+  claim times_released(cluster.inbox_lines(), position, letter)
+    == times_held(cluster.inbox_lines(), position, letter)
     <= 1
 
-  prove waits.show_inboxes(cluster.arrivals(), position, cluster.saved_at(position))
+  prove waits.show_inboxes(cluster.inbox_lines(), position, cluster.saved_at(position))
 
   if cluster.saved_at(position) is some(receiver) {
     spec from = cluster.ring.neighbor(position, letter.direction.opposite)

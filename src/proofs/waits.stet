@@ -5,7 +5,7 @@ import ../node { Letter, Node, Output }
 import ../ring { Direction }
 
 // The trace's `received` and `released` lines, in order.
-pub spec fn arrivals(events: [Event]) -> [Event] {
+pub spec fn inbox_lines(events: [Event]) -> [Event] {
   events.filter(event => event.action is :receives(_) | :holds(_, _, _, _) | :releases(_))
 }
 
