@@ -350,9 +350,7 @@ fn Cluster.record_arrival(edit self, position: Size, letter: Letter, output: Out
   claim adds_decisions((old @trace).events(), @trace.events(), position, [])
 
   if output.is_repeat { return @record(position, :ignores(letter)) }
-  if output.awaited is some(awaited) {
-    return @record(position, :holds(letter.direction, letter.serial, letter.message, awaited))
-  }
+  if output.awaited is some(awaited) { return @record(position, Action.holding(letter, awaited)) }
 
   @record(position, :receives(letter))
   for index, held in output.released {

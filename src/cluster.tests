@@ -15,15 +15,6 @@ fn decisions(election: Election) -> Map<(Size, Decision), Int> {
   counts
 }
 
-// The letter, if the action has a `received` line.
-fn Action.received(self) -> Letter? {
-  match self {
-    :receives(letter) => letter
-    :holds(direction, serial, message, _) => Letter { direction, serial, message }
-    else => none
-  }
-}
-
 // The letter, if one reached the node, whatever the node did with it.
 fn Action.arrived(self) -> Letter? {
   if self is :ignores(letter) | :misses(:letter(letter)) { letter } else { @received() }

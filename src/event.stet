@@ -18,7 +18,8 @@ pub type Action =
   | acknowledges(Ack, Fate)
   | receives(Letter)
   // It's received, but an earlier letter hasn't come. The letter is in parts, since a whole one
-  // beside `awaited` would make every event larger.
+  // beside `awaited` would make every event larger. `holding` takes it apart, and `received` puts
+  // it together again.
   | holds(Direction, Serial, Message, awaited: Serial)
   | releases(Letter)  // A held letter's turn has come.
   | ignores(Letter)   // The node already had it.
@@ -29,6 +30,21 @@ pub type Action =
 
 // What the node at one position did.
 pub data Event { tick: Tick, position: Size, action: Action }
+
+pub fn Action.holding(letter: Letter, awaited: Serial) -> Action {
+  claim result.received() == letter
+
+  :holds(letter.direction, letter.serial, letter.message, awaited)
+}
+
+// The letter, if the action has a `received` line, whether or not it's held.
+pub fn Action.received(self) -> Letter? {
+  match self {
+    :receives(letter) => letter
+    :holds(direction, serial, message, _) => Letter { direction, serial, message }
+    else => none
+  }
+}
 
 pub fn Action.is_announcement(self) -> Bool {
   self is :sends(letter, _) and letter.message is :announcement(_)

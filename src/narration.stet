@@ -1,7 +1,7 @@
 // Puts a trace into words, one line for each event.
 import ./event { Action, Event }
 import ./faults { Crash, Fate }
-import ./node { Letter, Packet }
+import ./node { Packet }
 import ./protocol { Decision, Message }
 import ./ring { Direction, Ring }
 import ./totals { Counting }
@@ -53,9 +53,9 @@ fn describe(ring: Ring, position: Size, action: Action) -> Text {
     :retries(letter, fate) => "resends {outgoing(ring, position, :letter(letter), fate)}"
     :acknowledges(ack, fate) => "sends {outgoing(ring, position, :ack(ack), fate)}"
     :receives(letter) => "gets {incoming(ring, position, :letter(letter))}"
-    :holds(direction, serial, message, awaited) => {
-      letter = Letter { direction, serial, message }
-      reason = "{tag(direction, awaited)} hasn't come"
+    :holds(_, _, _, awaited) => {
+      letter = action.received() else panic("a held letter has been received")
+      reason = "{tag(letter.direction, awaited)} hasn't come"
       "gets {incoming(ring, position, :letter(letter))}, and holds it, as {reason}"
     }
     :releases(letter) => "takes up {incoming(ring, position, :letter(letter))}"

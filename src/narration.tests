@@ -1,4 +1,4 @@
-import ./node { Ack }
+import ./node { Ack, Letter }
 
 // Node 9 is between 4, which is counterclockwise of it, and 2.
 fn at_node_9(action: Action, counting: Counting = :everything) -> Text {
@@ -12,6 +12,10 @@ expect at_node_9(:sends(probe, :lost))
 
 expect at_node_9(:retries(probe, :carried))
   == "retry    t=12   node 9 resends ccw#3 probe(11, phase 3, 2 hops left) to node 4"
+
+expect at_node_9(Action.holding(probe, 1)).ends_with(
+  "gets ccw#3 probe(11, phase 3, 2 hops left) from node 2, and holds it, as ccw#1 hasn't come"
+)
 
 expect at_node_9(:ignores(probe))
   == "ignored  t=12   node 9 already has ccw#3 probe(11, phase 3, 2 hops left) from node 2"

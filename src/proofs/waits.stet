@@ -10,20 +10,19 @@ pub spec fn inbox_lines(events: [Event]) -> [Event] {
 }
 
 spec fn times_received(events: [Event], position: Size, direction: Direction, serial: Int) -> Int {
-  events.count(
-    event => event.position == position and match event.action {
-      :receives(letter) => letter.direction == direction and letter.serial == serial
-      :holds(way, number, _, _) => way == direction and number == serial
-      else => false
-    }
-  )
+  events.count(event => {
+    event.position == position
+      and event.action.received() is some(letter)
+      and letter.direction == direction
+      and letter.serial == serial
+  })
 }
 
 pub spec fn times_held(events: [Event], position: Size, letter: Letter) -> Int {
   events.count(event => {
     event.position == position
-      and event.action is :holds(direction, serial, message, _)
-      and letter == Letter { direction, serial, message }
+      and event.action is :holds(_, _, _, _)
+      and event.action.received() == letter
   })
 }
 
@@ -67,7 +66,8 @@ pub spec fn show_inboxes(events: [Event], position: Size, saved: Node?) -> Bool 
   }
 }
 
-// The `received` and `released` lines for a letter that a node has handled.
+// The `received` and `released` lines for a letter that a node has handled. This spells out
+// `:holds` for itself, so that it checks `Action.holding`.
 pub spec fn lines_for(tick: Tick, position: Size, letter: Letter, output: Output) -> [Event] {
   if output.is_repeat { return [] }
   awaited = output.awaited else return taking_up(tick, position, letter, output.released)
