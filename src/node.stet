@@ -148,18 +148,14 @@ fn Node.receive_letter(edit self, letter: Letter) -> Output {
   }
 
   // A repeat is acknowledged too, since it may mean that the first ack was lost.
-  var output = Output { is_repeat: @has_seen(letter), ack: letter.ack() }
-  due = @lane(letter.direction).inbox.delivered
-  if not output.is_repeat and letter.serial > due { output.awaited = due }
-  ready = @lane(letter.direction).inbox.accept(letter.serial, letter.message)
-  for index in 1..ready.size {
-    invariant output.released.size == index - 1
-    invariant every at, held in output.released {
-      held == Letter { ..letter, serial: due + at + 1, message: ready[at + 1] }
-    }
-
-    output.released.push(Letter { ..letter, serial: due + index, message: ready[index] })
+  var output = Output {
+    is_repeat: @has_seen(letter),
+    awaited: @awaited_by(letter),
+    ack: letter.ack(),
   }
+
+  ready = @lane(letter.direction).inbox.accept(letter.serial, letter.message)
+  output.released = released_by(letter, ready)
 
   for index, message in ready {
     invariant @decisions() == (old self).decisions() + output.decisions
@@ -202,6 +198,28 @@ fn Node.receive_letter(edit self, letter: Letter) -> Output {
   }
 
   output
+}
+
+// If the letter is new and has to be held, returns the lowest serial that it has to wait for.
+fn Node.awaited_by(self, letter: Letter) -> Serial? {
+  due = @lane(letter.direction).inbox.delivered
+  if letter.serial > due and not @has_seen(letter) { due } else { none }
+}
+
+// Returns the held letters whose wait this one has ended, given the messages that it made ready.
+// The first of those is the letter's own, which was never held.
+fn released_by(letter: Letter, ready: [Message]) -> List<Letter> {
+  claim result.size == max(ready.size - 1, 0)
+  claim every at, held in result {
+    held == Letter { ..letter, serial: letter.serial + at + 1, message: ready[at + 1] }
+  }
+
+  var released = List<Letter>()
+  for index in 1..ready.size {
+    released.push(Letter { ..letter, serial: letter.serial + index, message: ready[index] })
+  }
+
+  released
 }
 
 fn Node.carry_out(edit self, reaction: Reaction, edit output: Output) {

@@ -24,6 +24,22 @@ test "a repeated reply doesn't count as the other side's" {
     == [:runs(9, 2)]
 }
 
+test "an early letter names the one that it waits for, which releases it and isn't released" {
+  var node = Node.start(:chang_roberts, 9).0
+  letters = List.filled_by(3, serial => Letter {
+    direction: :clockwise,
+    serial,
+    message: :nomination(serial),
+  })
+
+  expect node.receive(:letter(letters[2])).awaited == 0
+  expect node.receive(:letter(letters[2])).awaited is none
+  expect node.receive(:letter(letters[1])).awaited == 0
+
+  output = node.receive(:letter(letters[0]))
+  expect output.awaited is none and output.released == letters[1..]
+}
+
 // This network keeps every letter forever, and delivers any of them at any time.
 test "no repeat changes a node, however late it is" (
   algorithm: Algorithm,
