@@ -94,40 +94,37 @@ pub proof fn Node.hears_no_more_than(self, sender: Node, seat: Seat, direction: 
   prove every send: Send { sender.times_done(:sends(send)) <= 1 }
 }
 
-// With no gap left in an inbox, nothing is still waiting there for its turn.
-pub proof fn Node.has_heard_all_from(self, seat: Seat, sender: Node, letter: Letter) {
-  require @does_nothing_twice(seat) and sender.has_posted(letter)
-  require every other: Letter {
-    if other.direction == letter.direction {
-      (if sender.has_posted(other) { @has_seen(other) })
-        and (if @has_received(other) { sender.has_posted(other) })
+// Whether the node has seen all that its neighbor has posted in this direction, and nothing else.
+pub spec fn Node.has_all_from(self, sender: Node, direction: Direction) -> Bool {
+  every letter: Letter {
+    if letter.direction == direction {
+      (if sender.has_posted(letter) { @has_seen(letter) })
+        and (if @has_received(letter) { sender.has_posted(letter) })
     }
   }
-
-  claim @has_heard(letter)
-
-  spec inbox = @lane(letter.direction).inbox
-  spec posted = sender.lane(letter.direction).outbox.history.list()
-  if inbox.delivered < posted.size {
-    prove @has_seen(Letter { ..letter, serial: inbox.delivered, message: posted[inbox.delivered] })
-  }
-
-  prove @has_received(Letter { ..letter, message: inbox.history.list()[letter.serial] })
 }
 
+// With no gap left in an inbox, every letter has had its turn, and none is still held.
 pub proof fn Node.holds_nothing_from(self, sender: Node, letter: Letter) {
-  require every other: Letter {
-    if other.direction == letter.direction {
-      (if sender.has_posted(other) { @has_seen(other) })
-        and (if @has_received(other) { sender.has_posted(other) })
-    }
-  }
-
-  claim not @is_holding(letter)
+  require @has_all_from(sender, letter.direction)
 
   spec next = @next_serial(letter.direction)
+  claim if sender.has_posted(letter) { letter.serial < next }
+  claim not @is_holding(letter)
+
   spec posted = sender.lane(letter.direction).outbox.history.list()
   if next < posted.size {
     prove @has_seen(Letter { ..letter, serial: next, message: posted[next] })
   }
+}
+
+// And in its turn, each letter went to the voter.
+pub proof fn Node.has_heard_all_from(self, seat: Seat, sender: Node, letter: Letter) {
+  require @has_all_from(sender, letter.direction)
+  require @does_nothing_twice(seat) and sender.has_posted(letter)
+  claim @has_heard(letter)
+
+  @holds_nothing_from(sender, letter)
+  spec delivered = @lane(letter.direction).inbox.history.list()
+  prove @has_received(Letter { ..letter, message: delivered[letter.serial] })
 }
