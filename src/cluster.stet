@@ -85,9 +85,8 @@ pub fn elect(
   }
 
   while cluster.agenda.next() is some(due) {
-    invariant cluster.ring == ring and cluster.algorithm == algorithm and cluster.is_between_steps()
-    invariant cluster.is_on_schedule(none) and cluster.trace.detail == detail
-    invariant cluster.shows_waits()
+    invariant cluster.ring == ring and cluster.algorithm == algorithm
+    invariant cluster.trace.detail == detail and cluster.is_in_order(none)
 
     match due.cause {
       :power_up => cluster.power_up(due.position)
@@ -160,9 +159,8 @@ fn Machine.node(self) -> read Node {
 }
 
 fn Cluster.power_up(edit self, position: Size) {
-  proved require @is_between_steps() and @is_on_schedule(Due { position, cause: :power_up })
-  proved require @shows_waits()
-  claim @is_between_steps() and @is_on_schedule(none) and @shows_waits()
+  proved require @is_in_order(Due { position, cause: :power_up })
+  claim @is_in_order(none)
 
   // A node that has crashed carries on from what it saved, and resends all that it's waiting on.
   claim if (old self).saved_at(position) is some(node) {
@@ -189,9 +187,8 @@ fn Cluster.power_up(edit self, position: Size) {
 fn Cluster.deliver(edit self, position: Size, packet: Packet) {
   proved require Due { position, cause: :arrival(packet) }.is_justified(@algorithm, @ring)
   proved require Due { position, cause: :arrival(packet) }.is_genuine(@ring, @machines)
-  proved require @is_between_steps() and @is_on_schedule(none)
-  proved require @shows_waits()
-  claim @is_between_steps() and @is_on_schedule(none) and @shows_waits()
+  proved require @is_in_order(none)
+  claim @is_in_order(none)
 
   // A packet only leads to a decision if it's a new letter, which is then saved as seen.
   claim if @decision_count() != (old self).decision_count() {
@@ -236,10 +233,8 @@ fn Cluster.deliver(edit self, position: Size, packet: Packet) {
 }
 
 fn Cluster.time_out(edit self, position: Size, letter: Letter, crashes: Int) {
-  proved require @is_between_steps()
-    and @is_on_schedule(Due { position, cause: :timeout(letter, crashes) })
-  proved require @shows_waits()
-  claim @is_between_steps() and @is_on_schedule(none) and @shows_waits()
+  proved require @is_in_order(Due { position, cause: :timeout(letter, crashes) })
+  claim @is_in_order(none)
 
   machine = @machines[position]
   if machine.crashes == crashes and machine.node().awaits_ack(letter) { @retry(position, letter) }

@@ -14,6 +14,12 @@ spec fn Cluster.decision_count(self) -> Int {
   @trace.events().count(event => event.action is :decides(_))
 }
 
+// What each step starts from and restores: the trace shows what's saved and what's held, and no
+// machine is stuck. `current` is what the step has taken off the agenda.
+spec fn Cluster.is_in_order(self, current: Due?) -> Bool {
+  @is_between_steps() and @shows_waits() and @is_on_schedule(current)
+}
+
 // In the middle of a step, a node has saved more than the trace shows yet.
 spec fn Cluster.is_between_steps(self) -> Bool { shows_what_is_saved(@trace.events(), @machines) }
 
