@@ -1,8 +1,8 @@
 // Runs one election on a simulated cluster, until no packet is left and no node is waiting for one.
-part election, proofs/cluster
+part election, proofs/cluster, proofs/election
 
 import ./agenda { Agenda }
-import ./event { Action, Event, justified_is_fair, losses_are_upheld }
+import ./event { Action, Event, all_are_fair, losses_are_upheld }
 import ./faults { Crash, Dice, Fate, Faults, retry_delay }
 import ./node { Ack, Letter, Node, Output, Packet }
 import ./proofs/lines {
@@ -95,63 +95,7 @@ pub fn elect(
     }
   }
 
-  var leaders = List<Number>()
-  for position, machine in cluster.machines {
-    invariant leaders.size == position and every leader in leaders { leader == highest(ring) }
-    invariant every earlier in cluster.machines[..position] { earlier.knows_the_leader() }
-
-    prove machine.saved is none or machine.node().is_justified(cluster.seat(position))
-    leaders.push(machine.node().voter.leader else panic("the election has stalled"))
-  }
-
-  prove every event in cluster.trace.events() { event.is_fair(ring) } by {
-    justified_is_fair(event, algorithm, ring)
-  }
-
-  prove every decision: Decision {
-    if decision.subject() is not none { times_decided(cluster.trace.events(), decision) <= 1 }
-  } by {
-    decided_once(cluster, decision)
-  }
-
-  prove every position, number in ring.numbers {
-    times_decided(cluster.trace.events(), :runs(number, 1)) >= 1
-  } by {
-    has_started(cluster, position)
-  }
-
-  proof all_announce_once(cluster)
-  proof losses_are_upheld(cluster.trace.events(), algorithm, ring)
-
-  prove every position, machine in cluster.machines { machine.is_at_rest() } by {
-    prove not Due { position, cause: :power_up }.is_needed(cluster.machines)
-    prove every letter: Letter {
-      not Due { position, cause: :timeout(letter, machine.crashes) }.is_needed(cluster.machines)
-    }
-  }
-
-  prove every position in 0..ring.size() {
-    every letter: Letter {
-      if has_posted(cluster.machines, position, letter) {
-        has_heard(cluster.machines, ring.neighbor(position, letter.direction), letter)
-      }
-    }
-  } by {
-    is_heard(cluster, position, letter)
-  }
-
-  prove every position: Size {
-    every letter: Letter {
-      times_released(cluster.inbox_lines(), position, letter)
-        == times_held(cluster.inbox_lines(), position, letter)
-        <= 1
-    }
-  } by {
-    is_released_once(cluster, position, letter)
-  }
-
-  spec saved = cluster.machines
-  Election { algorithm, ring, leaders, trace: take cluster.trace, machines: proof_only(saved) }
+  Election.of(cluster)
 }
 
 fn Machine.node(self) -> read Node {

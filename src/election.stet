@@ -52,6 +52,44 @@ pub type Election {
     }
   }
 
+// Reads the result off a cluster that has nothing left to do. The lemmas are in
+// proofs/election.stet.
+fn Election.of(take cluster: Cluster) -> Election {
+  proved require cluster.is_in_order(none) and cluster.agenda.items().is_empty()
+  claim result.ring == old cluster.ring and result.algorithm == old cluster.algorithm
+  claim result.trace.detail == old cluster.trace.detail
+
+  leaders = cluster.leaders()
+  proof all_are_fair(cluster.trace.events(), cluster.algorithm, cluster.ring)
+  proof losses_are_upheld(cluster.trace.events(), cluster.algorithm, cluster.ring)
+  proof all_are_at_rest(cluster)
+  proof all_have_started(cluster)
+  proof all_are_decided_once(cluster)
+  proof all_are_heard(cluster)
+  proof all_are_released_once(cluster)
+  proof all_announce_once(cluster)
+
+  spec saved = cluster.machines
+  Cluster { algorithm, ring, trace, .. } = take cluster
+  Election { algorithm, ring, leaders, trace, machines: proof_only(saved) }
+}
+
+fn Cluster.leaders(self) -> List<Number> {
+  claim result.size == @ring.size() and every leader in result { leader == highest(@ring) }
+  claim every machine in @machines { machine.knows_the_leader() }
+
+  var leaders = List<Number>()
+  for position, machine in @machines {
+    invariant leaders.size == position and every leader in leaders { leader == highest(@ring) }
+    invariant every earlier in @machines[..position] { earlier.knows_the_leader() }
+
+    prove machine.saved is none or machine.node().is_justified(@seat(position))
+    leaders.push(machine.node().voter.leader else panic("the election has stalled"))
+  }
+
+  leaders
+}
+
 pub fn Election.leader(self) -> Number { @leaders[0] }
 
 // Counting as a textbook does takes one message for each node off the total, and changes no other.

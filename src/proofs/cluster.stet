@@ -1,5 +1,4 @@
-// What a cluster keeps true from step to step, and why an Election's claims follow. Nothing here
-// runs.
+// What a cluster keeps true from step to step. Nothing here runs.
 part of cluster
 
 spec fn Cluster.seat(self, position: Size) -> Seat {
@@ -111,107 +110,4 @@ spec fn Cluster.is_on_schedule(self, current: Due?) -> Bool {
 spec fn Cluster.has_timer(self, position: Size, letter: Letter) -> Bool {
   position < @machines.size
     and @agenda.items().has(Due { position, cause: :timeout(letter, @machines[position].crashes) })
-}
-
-// Only one node can make the decision, and that one does nothing twice.
-proof fn decided_once(cluster: Cluster, decision: Decision) {
-  require cluster.is_between_steps() and decision.subject() is not none
-  claim times_decided(cluster.trace.events(), decision) <= 1
-
-  if cluster.trace.events().first_where(event => event.action == :decides(decision))
-      is some(first) {
-    prove every event in cluster.trace.events() {
-      if event.action == :decides(decision) { event.position == first.position }
-    } by {
-      decision.is_made_at_one_seat(cluster.seat(first.position), event.position)
-    }
-
-    prove times_decided(cluster.trace.events(), decision)
-      == times_decided_at(cluster.trace.events(), first.position, decision)
-    if cluster.saved_at(first.position) is some(node) {
-      node.decides_once(cluster.seat(first.position), decision)
-    }
-  }
-}
-
-proof fn has_started(cluster: Cluster, position: Size) {
-  require cluster.is_between_steps() and cluster.saved_at(position) is not none
-
-  spec start = Decision.runs(cluster.ring.numbers[position], 1)
-  claim times_decided(cluster.trace.events(), start) >= 1
-}
-
-proof fn is_heard(cluster: Cluster, position: Size, letter: Letter) {
-  require every machine in cluster.machines { machine.is_at_rest() }
-  require has_posted(cluster.machines, position, letter)
-
-  spec next = cluster.ring.neighbor(position, letter.direction)
-  claim has_heard(cluster.machines, next, letter)
-
-  if cluster.saved_at(position) is some(sender) and cluster.saved_at(next) is some(receiver) {
-    receiver.has_heard_all_from(cluster.seat(next), sender, letter)
-  }
-}
-
-proof fn is_released_once(cluster: Cluster, position: Size, letter: Letter) {
-  require cluster.shows_waits() and every machine in cluster.machines { machine.is_at_rest() }
-  claim times_released(cluster.inbox_lines(), position, letter)
-    == times_held(cluster.inbox_lines(), position, letter)
-    <= 1
-
-  prove waits.show_inboxes(cluster.inbox_lines(), position, cluster.saved_at(position))
-
-  if cluster.saved_at(position) is some(receiver) {
-    spec from = cluster.ring.neighbor(position, letter.direction.opposite)
-    if cluster.saved_at(from) is some(sender) { receiver.holds_nothing_from(sender, letter) }
-  }
-}
-
-spec fn Machine.knows_the_leader(self) -> Bool {
-  @saved is some(node) and node.voter.leader is not none
-}
-
-proof fn all_announce_once(cluster: Cluster) {
-  require cluster.is_between_steps()
-  require every machine in cluster.machines { machine.knows_the_leader() }
-  claim cluster.trace.events().count(event => event.action.is_announcement()) == cluster.ring.size()
-
-  each_announces_once(cluster, cluster.ring.size())
-  prove every event in cluster.trace.events() {
-    if event.action is :sends(_, _) { event.position < cluster.ring.size() }
-  } by {
-    if event.action is :sends(letter, _) {
-      prove times_sent(cluster.trace.events(), event.position, letter) >= 1
-    }
-  }
-}
-
-// Of each node's letters, just one is an announcement, and it has one line in the trace.
-proof fn each_announces_once(cluster: Cluster, end: Size) {
-  require cluster.is_between_steps() and end <= cluster.ring.size()
-  require every machine in cluster.machines { machine.knows_the_leader() }
-  decreases end
-  claim announcements_before(cluster.trace.events(), end) == end
-
-  if end > 0 and cluster.saved_at(end - 1) is some(node) {
-    each_announces_once(cluster, end - 1)
-    node.announces_once(cluster.seat(end - 1))
-    if node.announcement() is some(own) {
-      prove every event in cluster.trace.events() {
-        if event.position == end - 1 and event.action is :sends(letter, _) {
-          node.has_posted(letter)
-        }
-      }
-
-      prove every event in cluster.trace.events() {
-        if event.position == end - 1 {
-          event.action.is_announcement() == (event.action is :sends(sent, _) and sent == own)
-        }
-      }
-
-      prove announcements_before(cluster.trace.events(), end)
-        == announcements_before(cluster.trace.events(), end - 1)
-          + times_sent(cluster.trace.events(), end - 1, own)
-    }
-  }
 }

@@ -39,12 +39,12 @@ pub spec fn Event.is_fair(self, ring: Ring) -> Bool {
   }
 }
 
-pub proof fn justified_is_fair(event: Event, algorithm: Algorithm, ring: Ring) {
-  require event.is_justified(algorithm, ring)
-  claim event.is_fair(ring)
-
-  if event.action is :decides(:runs(_, phase) | :rejects(_, phase, _, _)) {
-    lineup.all_are_on_the_ring(ring, phase)
+pub proof fn all_are_fair(events: [Event], algorithm: Algorithm, ring: Ring) {
+  require every event in events { event.is_justified(algorithm, ring) }
+  claim every event in events { event.is_fair(ring) } by {
+    if event.action is :decides(:runs(_, phase) | :rejects(_, phase, _, _)) {
+      lineup.all_are_on_the_ring(ring, phase)
+    }
   }
 }
 
