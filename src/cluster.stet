@@ -282,20 +282,19 @@ fn Cluster.crash(edit self, position: Size, point: Crash) {
 }
 
 fn Cluster.record_arrival(edit self, position: Size, letter: Letter, output: Output) {
-  claim @inbox_lines()
-    == (old self).inbox_lines() + waits.lines_for(@agenda.now, position, letter, output)
-  claim @decision_count() == (old self).decision_count()
-  claim adds_sends((old @trace).events(), @trace.events(), position, [])
-  claim adds_decisions((old @trace).events(), @trace.events(), position, [])
+  spec inbox = waits.lines_for((old @agenda).now, position, letter, output)
+  claim @has_recorded(Lines { inbox }, position, old self)
 
   if output.is_repeat { return @record(position, :ignores(letter)) }
   if output.awaited is some(awaited) { return @record(position, Action.holding(letter, awaited)) }
 
   @record(position, :receives(letter))
   for index, held in output.released {
-    invariant @inbox_lines()
-      == (old self).inbox_lines()
-        + waits.taking_up(@agenda.now, position, letter, output.released[..index])
+    invariant @has_recorded(
+      Lines { inbox: waits.taking_up(@agenda.now, position, letter, output.released[..index]) },
+      position,
+      old self,
+    )
 
     @record(position, :releases(held))
   }
@@ -304,13 +303,10 @@ fn Cluster.record_arrival(edit self, position: Size, letter: Letter, output: Out
 fn Cluster.record_decisions(edit self, position: Size, decisions: [Decision]) {
   proved require position < @ring.size()
     and every decision in decisions { decision.is_justified(@seat(position)) }
-  claim @inbox_lines() == (old self).inbox_lines()
-  claim adds_sends((old @trace).events(), @trace.events(), position, [])
-  claim adds_decisions((old @trace).events(), @trace.events(), position, decisions)
-  claim @decision_count() == (old self).decision_count() + decisions.size
+  claim @has_recorded(Lines { decisions }, position, old self)
 
   for index, decision in decisions {
-    invariant adds_decisions((old @trace).events(), @trace.events(), position, decisions[..index])
+    invariant @has_recorded(Lines { decisions: decisions[..index] }, position, old self)
 
     @record(position, :decides(decision))
   }
@@ -318,13 +314,10 @@ fn Cluster.record_decisions(edit self, position: Size, decisions: [Decision]) {
 
 // A message counts once it's saved, even if a crash keeps it from leaving.
 fn Cluster.record_unsent(edit self, position: Size, letters: [Letter]) {
-  claim @inbox_lines() == (old self).inbox_lines()
-  claim @decision_count() == (old self).decision_count()
-  claim adds_sends((old @trace).events(), @trace.events(), position, letters)
-  claim adds_decisions((old @trace).events(), @trace.events(), position, [])
+  claim @has_recorded(Lines { sends: letters }, position, old self)
 
   for index, letter in letters {
-    invariant adds_sends((old @trace).events(), @trace.events(), position, letters[..index])
+    invariant @has_recorded(Lines { sends: letters[..index] }, position, old self)
 
     @record(position, :sends(letter, :unsent))
   }
@@ -332,10 +325,7 @@ fn Cluster.record_unsent(edit self, position: Size, letters: [Letter]) {
 
 fn Cluster.send_output(edit self, position: Size, output: Output) {
   proved require @saved_at(position) is some(node) and node.remembers_all(output)
-  claim @inbox_lines() == (old self).inbox_lines()
-  claim @decision_count() == (old self).decision_count()
-  claim adds_sends((old @trace).events(), @trace.events(), position, output.letters)
-  claim adds_decisions((old @trace).events(), @trace.events(), position, [])
+  claim @has_recorded(Lines { sends: output.letters }, position, old self)
   claim every letter in output.letters { @has_timer(position, letter) }
 
   if output.ack is some(ack) {
@@ -344,7 +334,7 @@ fn Cluster.send_output(edit self, position: Size, output: Output) {
   }
 
   for index, letter in output.letters {
-    invariant adds_sends((old @trace).events(), @trace.events(), position, output.letters[..index])
+    invariant @has_recorded(Lines { sends: output.letters[..index] }, position, old self)
     invariant every earlier in 0..index { @has_timer(position, output.letters[earlier]) }
     invariant every due in (old @agenda).items() { @agenda.items().has(due) }
 
@@ -356,9 +346,7 @@ fn Cluster.send_output(edit self, position: Size, output: Output) {
 fn Cluster.retry_all(edit self, position: Size, letters: [Letter]) {
   proved require @saved_at(position) is some(node)
     and every letter in letters { node.awaits_ack(letter) }
-  claim @inbox_lines() == (old self).inbox_lines()
-  claim adds_sends((old @trace).events(), @trace.events(), position, [])
-  claim adds_decisions((old @trace).events(), @trace.events(), position, [])
+  claim @has_recorded(Lines {}, position, old self)
   claim every letter in letters { @has_timer(position, letter) }
   claim @trace.events().size == (old @trace).events().size + letters.size
   claim every index, letter in letters {
@@ -366,6 +354,7 @@ fn Cluster.retry_all(edit self, position: Size, letters: [Letter]) {
   }
 
   for index, letter in letters {
+    invariant @has_recorded(Lines {}, position, old self)
     invariant every earlier in 0..index { @has_timer(position, letters[earlier]) }
 
     @retry(position, letter)

@@ -30,6 +30,18 @@ spec fn Cluster.shows_waits(self) -> Bool {
   }
 }
 
+// Some lines of the kinds that those invariants count. Retries, acks and crashes aren't among them.
+spec data Lines { inbox: [Event] = [], sends: [Letter] = [], decisions: [Decision] = [] }
+
+// Whether the node at `position` has added these lines since `earlier`, and the trace has gained no
+// others of those kinds.
+spec fn Cluster.has_recorded(self, lines: Lines, position: Size, earlier: Cluster) -> Bool {
+  @inbox_lines() == earlier.inbox_lines() + lines.inbox
+    and adds_sends(earlier.trace.events(), @trace.events(), position, lines.sends)
+    and adds_decisions(earlier.trace.events(), @trace.events(), position, lines.decisions)
+    and @decision_count() == earlier.decision_count() + lines.decisions.size
+}
+
 spec fn Due.is_justified(self, algorithm: Algorithm, ring: Ring) -> Bool {
   @position < ring.size()
     and if @cause is :arrival(packet) {
