@@ -122,9 +122,17 @@ fn Cluster.power_up(edit self, position: Size) {
   if @machines[position].saved is some(node) {
     letters = node.unacknowledged()
     @retry_all(position, letters)
+
+    // Retries add no line that the invariants count, and each sets a timer.
+    prove @has_recorded(Lines {}, position, old self)
+    prove @is_between_steps() and @shows_waits()
+    prove @is_on_schedule(none)
   } else {
     (node, output) = Node.start(@algorithm, @ring.numbers[position])
     @finish_step(position, node, output, @dice.crash())
+
+    // A new node's inboxes are empty.
+    prove waits.show_inboxes(@inbox_lines(), position, @saved_at(position))
   }
 }
 
