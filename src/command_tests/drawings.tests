@@ -1,18 +1,20 @@
 // The drawings and explanations say what the model does of each candidate.
-import server/scenarios { run_command }
+import server/scenarios
 import ../faults { Faults }
 import ../inputs { Rate }
 import ../model
 import ../voter { Algorithm }
-import ./tool { fault_options, messages_in, no_faults, traced_report, with_tool }
+import ./tool { expect_sample, fault_options, messages_in, no_faults, traced_report, with_tool }
 
 const example: [u8] = embed "../../test/example.txt"
+const wide_numbers: [u8] = embed "../../test/wide_numbers.txt"
 
 test "a whole report draws and explains every phase" with scenarios {
-  with_tool(() => {
-    result = run_command("3 7 1 8 2 {no_faults}")
-    expect result.exit_code == 0 and result.stdout.bytes == example
-  })
+  expect_sample("3 7 1 8 2 {no_faults}", example)
+}
+
+test "a drawing makes room for wide and negative numbers" with scenarios {
+  expect_sample("4 -12 30 9 5 17 -a hirschberg-sinclair", wide_numbers)
 }
 
 // Reads the rivals in "7 is out: it's lower than node 8 (2 hops clockwise)." and its like.

@@ -11,6 +11,7 @@ fn expect_refusal(arguments: Str, message: Str) {
 test "a ring needs nodes with different numbers" with scenarios {
   expect_refusal("", "a ring needs at least one node")
   expect_refusal("3 1 3", "two nodes have the number 3")
+  expect_refusal("4 17 9 17", "two nodes have the number 17")
 }
 
 const number_rule =
@@ -86,6 +87,7 @@ test "a bad survey is refused by the name of what's wrong, before any report" wi
     ("--survey -3", "a ring size must be 1 to 1000, not -3"),
     ("4 99999999999999999999 --survey", "a ring size must be 1 to 1000, not 99999999999999999999"),
     ("--survey --seed 2 4 4.5 6", "a ring size must be 1 to 1000, not 4.5"),
+    ("4 4.5 --survey", "a ring size must be 1 to 1000, not 4.5"),
     ("--survey 4 5 4", "the size 4 is given twice"),
     ("--survey 4 --samples 10001", "--samples must be 0 to 10000 (see --help)"),
     ("--survey 9 --samples -1", "--samples must be 0 to 10000 (see --help)"),

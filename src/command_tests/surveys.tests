@@ -147,6 +147,36 @@ test "a brief survey may have a list" with scenarios {
   expect_report("--survey 3 --brief --list -a peterson -a peterson {no_faults}", expected)
 }
 
+test "a seed gives a survey its shuffles and its faults" with scenarios {
+  expected = """
+    Survey of messages, sizes: 9
+    Faults: loss 10%, repeat 10%, crash 2%, seed 5
+
+    == Size 9: 3 fixed rings, 4 shuffled ==
+                         fewest   mean  most  cheapest on  mean retries
+    Chang-Roberts            26   33.3    54       4 of 4          13.5
+    Hirschberg-Sinclair     110  131.8   140       0 of 4          47.8
+    Peterson                 36   54.0    72       0 of 4          16.5
+
+    Chang-Roberts fewest: 9 1 2 3 4 5 6 7 8
+    Chang-Roberts most: 9 8 7 6 5 4 3 2 1
+    Hirschberg-Sinclair fewest: 9 1 2 3 4 5 6 7 8
+    Hirschberg-Sinclair most: 9 1 6 2 8 3 7 4 5
+    Peterson fewest: 9 1 2 3 4 5 6 7 8
+    Peterson most: 9 1 6 2 8 3 7 4 5
+
+    ring 9 1 2 3 4 5 6 7 8: 26+7 110+40 36+10
+    ring 9 8 7 6 5 4 3 2 1: 54+21 110+41 36+10
+    ring 9 1 6 2 8 3 7 4 5: 33+9 140+50 72+13
+    ring 9 2 8 4 6 5 3 1 7: 38+20 122+49 54+16
+    ring 9 2 5 1 7 3 6 8 4: 30+5 135+42 54+20
+    ring 9 7 5 8 4 1 3 6 2: 35+15 135+51 54+17
+    ring 9 3 2 4 7 1 8 5 6: 30+14 135+49 54+13
+
+    """
+  expect_report("--survey 9 --samples 4 --list --seed 5", expected)
+}
+
 // The lines of a survey that list its rings, as in "ring 3 1 2: 26+0 12+0".
 fn list_in(output: Str) -> List<Text> {
   output.lines().filter(line => line.starts_with("ring ")).map(line => "{line}")

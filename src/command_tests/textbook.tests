@@ -4,7 +4,8 @@ import ../faults { Faults }
 import ../inputs { Rate }
 import ../voter { Algorithm }
 import ./tool {
-  Costs, cut_at_costs, expect_report, fault_options, no_faults, traced_report, with_tool,
+  Costs, cut_at_costs, expect_report, expect_sample, fault_options, no_faults, traced_report,
+  with_tool,
 }
 
 test "the announcement is counted by default" with scenarios {
@@ -143,6 +144,12 @@ test "with --textbook, the network's columns still cover the whole run" with sce
 
     """
   expect_report("3 7 1 8 2 --brief --textbook --loss 40 --repeat 30 --crash 20 --seed 7", expected)
+}
+
+const announcement: [u8] = embed "../../test/traces/announcement_through_a_crash.txt"
+
+test "with --textbook, an announcement that a crash keeps back still costs a retry" with scenarios {
+  expect_sample("2 7 -a peterson --textbook --trace --crash 20 --seed 27", announcement)
 }
 
 // What --textbook should make of a line of a report, above the costs.

@@ -26,6 +26,11 @@ pub fn expect_report(arguments: Str, stdout: Str) {
   with_tool(() => { expect run_command(arguments) == CommandResult { stdout } })
 }
 
+// The same, for a report that's embedded from a file in test/.
+pub fn expect_sample(arguments: Str, sample: [u8]) {
+  expect_report(arguments, sample.utf8() else panic("a sample is text"))
+}
+
 // Returns what a plain run of one algorithm prints. Call it inside `with_tool`.
 pub fn report_on(algorithm: Algorithm, numbers: [Int], options: Str) -> Text {
   run_command("{operands(numbers)} {algorithm_option(algorithm)} {options}").stdout

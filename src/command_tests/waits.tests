@@ -3,7 +3,7 @@ import server/scenarios
 import ../faults { Faults }
 import ../inputs { Rate }
 import ../voter { Algorithm }
-import ./tool { expect_report, fault_options, no_faults, traced_report, with_tool }
+import ./tool { expect_sample, fault_options, no_faults, traced_report, with_tool }
 
 const held_nomination: [u8] = embed "../../test/traces/held_nomination.txt"
 const held_through_crashes: [u8] = embed "../../test/traces/held_through_crashes.txt"
@@ -11,7 +11,7 @@ const held_both_ways: [u8] = embed "../../test/traces/held_both_ways.txt"
 const held_without_faults: [u8] = embed "../../test/traces/held_without_faults.txt"
 
 fn expect_trace(arguments: Str, expected: [u8]) {
-  expect_report("{arguments} --brief --trace", expected.utf8() else panic("a sample is text"))
+  expect_sample("{arguments} --brief --trace", expected)
 }
 
 test "a node holds its own nomination, and wins when it's released" with scenarios {
