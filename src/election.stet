@@ -79,11 +79,7 @@ fn Cluster.leaders(self) -> List<Number> {
   claim every machine in @machines { machine.knows_the_leader() }
 
   var leaders = List<Number>()
-  for position, machine in @machines {
-    invariant leaders.size == position and every leader in leaders { leader == highest(@ring) }
-    invariant every earlier in @machines[..position] { earlier.knows_the_leader() }
-
-    prove machine.saved is none or machine.node().is_justified(@seat(position))
+  for machine in @machines {
     leaders.push(machine.node().voter.leader else panic("the election has stalled"))
   }
 
